@@ -1,0 +1,84 @@
+// The records that a caller gives us, and what can be wrong with them.
+
+// A row has a cell for each field, and a null is none. A key is the names of one or two fields.
+pub data Collection {
+  name: Text,
+  fields: List<Text>,
+  rows: List<Row> = [],
+  keys: List<List<Text>> = [],
+}
+
+pub type Row = List<Text?>
+
+// One field of a collection, or two that are taken together.
+pub data Place { collection: Text, fields: List<Text> }
+
+Place is Ordered
+
+Place is Shown {
+  fn text(self) -> Text {
+    if @fields is [field] { return "{@collection}.{field}" }
+    "{@collection}.({@fields.join(", ")})"
+  }
+}
+
+pub data Problem { collection: Text, reason: Reason }
+
+pub type Reason =
+  | repeated_collection
+  | repeated_field(Text)
+  | wrong_row_size(row: Size)
+  | wrong_key_size(List<Text>)
+  | unknown_key_field(Text)
+  | repeated_key_field(Text)
+
+Problem is Shown {
+  fn text(self) -> Text {
+    explanation = match @reason {
+      :repeated_collection => "another collection has the same name"
+      :repeated_field(field) => "two fields are named {field}"
+      :wrong_row_size(row) => "rows[{row}] doesn't have one cell for each field"
+      :wrong_key_size(key) => "a key needs one or two fields, but ({key.join(", ")}) has {key.size}"
+      :unknown_key_field(field) => "a key names {field}, which isn't a field"
+      :repeated_key_field(field) => "a key names {field} twice"
+    }
+
+    "{@collection}: {explanation}"
+  }
+}
+
+// Fails unless each name means just one thing, and every row and key fits its collection.
+pub fn validate(collections: [Collection]) fails Problem {
+  if first_repeat(collections.map(collection => collection.name)) is some(name) {
+    fail Problem { collection: name, reason: :repeated_collection }
+  }
+
+  for collection in collections {
+    if collection.fault() is some(reason) { fail Problem { collection: collection.name, reason } }
+  }
+}
+
+fn Collection.fault(self) -> Reason? {
+  if first_repeat(@fields) is some(field) { return :repeated_field(field) }
+  if @rows.find_where(row => row.size != @fields.size) is some(at) { return :wrong_row_size(at) }
+
+  for key in @keys {
+    if key.size is not 1..=2 { return :wrong_key_size(key) }
+    if key.first_where(field => not @fields.has(field)) is some(field) {
+      return :unknown_key_field(field)
+    }
+
+    if first_repeat(key) is some(field) { return :repeated_key_field(field) }
+  }
+
+  none
+}
+
+fn first_repeat(names: [Text]) -> Text? {
+  var seen = Set<Str>()
+  for name in names {
+    if not seen.add(name) { return name }
+  }
+
+  none
+}

@@ -1,0 +1,40 @@
+fn refusal(collections: [Collection]) -> Text? {
+  validate(collections) catch problem { return "{problem}" }
+  none
+}
+
+fn with_key(key: List<Text>) -> Collection {
+  Collection { name: "seats", fields: ["hall", "row", "seat"], keys: [key] }
+}
+
+test "collections may be empty, have no key, or hold nulls" {
+  expect validate([]) succeeds
+  expect validate([Collection { name: "a", fields: [] }]) succeeds
+  expect validate([Collection { name: "a", fields: ["x"], rows: [[none]], keys: [["x"]] }]) succeeds
+}
+
+test "a name can only mean one thing" {
+  expect refusal([with_key(["hall"]), with_key(["row"])])
+    == "seats: another collection has the same name"
+
+  expect refusal([Collection { name: "a", fields: ["x", "y", "x"] }]) == "a: two fields are named x"
+}
+
+test "a row has a cell for each field" {
+  row: Row = each(List.filled(1, some(Text("1"))), List.filled(3, some(Text("1"))))
+  expect refusal([Collection { name: "a", fields: ["x", "y"], rows: [["1", "2"], row] }])
+    == "a: rows[1] doesn't have one cell for each field"
+}
+
+test "a key is one or two of the collection's fields" {
+  expect refusal([with_key(["row", "seat"])]) is none
+  expect refusal([with_key([])]) == "seats: a key needs one or two fields, but () has 0"
+  expect refusal([with_key(["hall", "row", "seat"])])
+    == "seats: a key needs one or two fields, but (hall, row, seat) has 3"
+
+  expect refusal([with_key(["id"])]) == "seats: a key names id, which isn't a field"
+  expect refusal([with_key(["row", "row"])]) == "seats: a key names row twice"
+}
+
+expect "{Place { collection: "seats", fields: ["hall"] }}" == "seats.hall"
+expect "{Place { collection: "seats", fields: ["row", "seat"] }}" == "seats.(row, seat)"
