@@ -1,0 +1,159 @@
+// How strongly a field's name suggests that it refers to a key. The lists of words are English.
+
+import unicode
+import ./percent { Percent }
+
+// These say that a field refers to something, though not to what.
+const reference_words: List<Text> = ["id", "fk", "ref", "key", "uuid", "guid", "by"]
+
+// These say nothing either way, as in zip_code and country_code.
+const filler_words: List<Text> = ["code", "no", "nr", "num", "number", "pk", "of"]
+const table_words: List<Text> = ["tbl", "table", "dim", "master", "data", "export"]
+
+// A field such as order_count says something about orders, and doesn't point at one.
+const measure_words: List<Text> = [
+  "count", "total", "sum", "qty", "quantity", "amount", "is", "has",
+]
+
+const counting_prefixes: List<Text> = ["n", "no", "num", "number"]
+
+// These point at another record of the same collection.
+const hierarchy_words: List<Text> = ["parent", "manager", "supervisor", "previous", "next"]
+
+// A field's name, and its collection's, taken apart once for all the comparisons.
+pub type Name {
+  collection: Text,
+  field: Text,
+  collection_stems: List<Text>,
+  field_stems: List<Text>,
+  is_reference: Bool,
+  is_measure: Bool,
+  is_hierarchy: Bool,
+  is_key: Bool,
+}
+
+// `is_key` says whether the field, by itself, is one of its collection's keys.
+pub fn Name.of(collection: Str, field: Str, is_key: Bool) -> Name {
+  words = words_of(field)
+  is_reference = words.any(word => reference_words.has(word))
+  is_count = words is [first, _, ..] and counting_prefixes.has(first)
+
+  Name {
+    collection,
+    field,
+    collection_stems: stems_of(words_of(collection), table_words),
+    field_stems: stems_of(words, reference_words + filler_words),
+    is_reference,
+    is_measure: not is_reference and (is_count or words.any(word => measure_words.has(word))),
+    is_hierarchy: words.any(word => hierarchy_words.has(word)),
+    is_key,
+  }
+}
+
+pub fn Name.similarity_to(self, key: Name) -> Percent {
+  is_same_collection = @collection == key.collection
+
+  // A pair can share a field with its key, as (tenant, manager) does with (tenant, id).
+  if is_same_collection and @field == key.field { return 100 }
+  if @field_stems.is_empty() { return 0 }
+
+  // The same name in two collections may be two references to a third, so it counts for less.
+  like_key = @overlap(key.field_stems) * 70 / 100
+  if @is_measure {
+    return if @field_stems == key.field_stems { like_key } else { 0 }
+  }
+
+  // order_lines.line_no and order_lines.order_id don't point at another order line.
+  is_about_own = @field_stems.all(stem => @collection_stems.has(stem))
+  if is_same_collection and is_about_own { return 0 }
+  if is_same_collection and @is_hierarchy { return 90 }
+
+  var full_name = copy key.collection_stems
+  for stem in key.field_stems { full_name.push_unique(stem) }
+  like_collection = max(@overlap(key.collection_stems), @overlap(full_name))
+  if like_collection == 100 { return 100 }
+
+  // Nor does line_no point at product_lines, since it's this record's own number. But a field that
+  // joins two collections is named in the same way, as user_groups.group_id is.
+  names_own_kind = is_about_own and @field_stems.last() == @collection_stems.last()
+  if names_own_kind and (@is_key or not @is_reference) { return like_key }
+
+  similarity = max(like_collection, like_key)
+  if @is_reference { max(similarity, 30 + similarity / 2) } else { similarity }
+}
+
+// Returns the share of the words, in this field's name and in `theirs`, that the other has too.
+fn Name.overlap(self, theirs: [Text]) -> Percent {
+  our_last = @field_stems.last() else return 0
+  their_last = theirs.last() else return 0
+  if @spells(theirs) { return 100 }
+
+  ours_found = @field_stems.sum(our => theirs.map(their => @likeness(our, their)).max() else 0)
+  theirs_found = theirs.sum(their => @field_stems.map(our => @likeness(our, their)).max() else 0)
+  overlap = (ours_found + theirs_found) / (@field_stems.size + theirs.size)
+
+  // The last word says what a thing is: customer_age isn't a customer, nor order_items orders.
+  // With a word such as id, the field's may come anywhere, as in user_id_from.
+  is_same_kind = @likeness(our_last, their_last) > 0
+    or (@is_reference and @field_stems.any(our => @likeness(our, their_last) > 0))
+
+  if is_same_kind { overlap } else { overlap / 3 }
+}
+
+// Returns true if the words are the same but for the breaks between them, as in orderitemid.
+fn Name.spells(self, theirs: [Text]) -> Bool {
+  ours = @field_stems.join("")
+  stem_of(ours.trim_suffix("id")) == theirs.join("") or ours == theirs.join("")
+}
+
+// Only a reference is taken to be abbreviated, or age would be short for agent.
+fn Name.likeness(self, ours: Str, theirs: Str) -> Percent {
+  if ours == theirs { return 100 }
+  if @is_reference and is_abbreviation(ours, theirs) { 75 } else { 0 }
+}
+
+// An abbreviation has the word's first letter and some of the others, in order, as dept does.
+fn is_abbreviation(short: Str, word: Str) -> Bool {
+  if short.size < 3 or word.get(0) != short[0] { return false }
+
+  var found = 0
+  for byte in word.bytes {
+    if short.get(found) == byte { found += 1 }
+  }
+
+  found == short.size
+}
+
+// A single letter is a prefix, as in o_custkey, unless it's all that the name has.
+fn stems_of(words: [Text], ignored: [Text]) -> List<Text> {
+  words
+    .filter(word => not ignored.has(word) and (word.size > 1 or words.size == 1))
+    .map(word => stem_of(word))
+}
+
+// Gives a word and its plural the same stem, which needn't be a word itself.
+fn stem_of(word: Str) -> Text {
+  if word == "people" { return "person" }
+
+  var end = word.size
+  while end > 2 and word[end - 1] is 's' | 'e' { end -= 1 }
+  if word[..end].strip_suffix("y") is some(start) { "{start}i" } else { word[..end] }
+}
+
+// Splits a name into lowercase words, at anything but a letter and where a capital starts one.
+fn words_of(name: Str) -> List<Text> {
+  chars = name.char_list()
+  var spaced = ""
+  for at, char in chars {
+    // The last capital of a run starts a word too, as in SKUCode.
+    starts_word = at > 0
+      and unicode.is_upper(char)
+      and (unicode.is_lower(chars[at - 1])
+        or chars.get(at + 1) is some(next) and unicode.is_lower(next))
+
+    if starts_word { spaced.push(' ') }
+    spaced.push_char(if unicode.is_letter(char) { char } else { ' ' })
+  }
+
+  unicode.lower(spaced).words().map(word => Text(word))
+}

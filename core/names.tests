@@ -1,0 +1,68 @@
+// Each is written as collection.field, with a star after a field that's a key.
+fn similarity(field: Str, key: Str) -> Int { name_of(field).similarity_to(name_of(key)) }
+
+fn name_of(path: Str) -> Name {
+  (collection, field) = path.cut('.')
+  Name.of(collection, (field else "").trim_suffix("*"), is_key: path.ends_with("*"))
+}
+
+test "a name is split into words, however it's written" {
+  name = each("sku_code", "skuCode", "SkuCode", "SKUCode", "SKU-CODE", " sku code 2")
+  expect words_of(name) == ["sku", "code"]
+  expect words_of("ÉlèveID") == ["élève", "id"]
+}
+
+test "a word and its plural have one stem" {
+  (one, many) = each(
+    ("user", "users"),
+    ("status", "statuses"),
+    ("category", "categories"),
+    ("movie", "movies"),
+    ("address", "addresses"),
+    ("box", "boxes"),
+    ("day", "days"),
+    ("person", "people"),
+  )
+
+  expect stem_of(one) == stem_of(many)
+}
+
+test similarity {
+  // The field names the collection.
+  "orders.customer_id", "customers.id"           => 100
+  "Orders.CustomerID", "tblCustomers.CustomerID" => 100
+  "orders.country", "countries.code"             => 100
+  "orders.customer_email", "customers.email"     => 100
+  "returns.orderitemid", "order_items.id"        => 100
+  "orders.courseid", "courses.id"                => 100
+
+  // It names part of it, a role, or just the key.
+  "staff.manager_id", "staff.id"                 => 90
+  "staff.dept_id", "departments.id"              => 75
+  "orders.sku", "products.sku"                   => 70
+  "orders.o_custkey", "clients.c_custkey"        => 70
+  "orders.total", "bands.total"                  => 70
+  "orders.billing_customer_id", "customers.id"   => 66
+  "auth_user_groups.group_id", "auth_group.id"   => 66
+  "messages.user_id_from", "users.id"            => 66
+  "returns.order_id", "order_items.id"           => 41
+
+  // It only says that it's a reference.
+  "orders.created_by", "users.id"                => 30
+  "orders.customer_id", "products.id"            => 30
+
+  // It's about something else.
+  "orders.customer_age", "customers.id"          => 22
+  "orders.age", "agents.id"                      => 0
+  "orders.id", "customers.id"                    => 0
+  "users.order_count", "orders.id"               => 0
+  "users.num_orders", "orders.id"                => 0
+  "users.has_order", "orders.id"                 => 0
+  "orders.order_number", "orders.id"             => 0
+  "orders.order_id*", "customers.id"             => 0
+  "order_lines.line_no", "product_lines.id"      => 0
+}
+
+test "any two names can be compared" (field: Text, key: Text) {
+  expect 0 <= similarity(field, key) <= 100
+}
