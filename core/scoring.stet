@@ -1,0 +1,58 @@
+// Turns what's known about a candidate link into its score.
+
+import ./percent { Percent }
+
+pub const default_min_score = 50
+
+// What a field's values look like, which decides how much a match is worth. The columns are the
+// most that its name can earn, what it earns just by fitting, and the most that coverage and spread
+// can add to that.
+pub table Shape | for_name: Percent | for_fitting: Percent | for_usage: Percent {
+  flag          | 75                | 0                    | 15
+  counter       | 90                | 0                    | 32
+  ordinary      | 90                | 0                    | 65
+  distinctive   | 90                | 60                   | 30
+}
+
+pub data Clue { name_similarity: Percent, shape: Shape }
+
+pub data Evidence {
+  // How much of the field is in the key: the mean of its share of rows and of distinct values.
+  containment: Percent,
+  // How many of the key's distinct values the field uses.
+  coverage: Percent,
+  // How evenly those are spread from the key's first value to its last.
+  spread: Percent,
+  // One for each field of the link.
+  clues: List<Clue>,
+  // Whether the same link scores higher in the other direction.
+  is_backward: Bool = false,
+} where 1 <= clues.size <= 2
+
+pub fn Evidence.score(self) -> Percent {
+  // Small numbers aren't proposed just for being in a key, however well they fill it.
+  claim if every clue in @clues { clue.name_similarity == 0 and clue.shape is :flag | :counter } {
+    result < default_min_score
+  }
+
+  // But the discount never hides an exact link whose name is the target's.
+  claim if every clue in @clues { clue.name_similarity == 100 } {
+    if @containment == 100 and not @is_backward { result >= default_min_score }
+  }
+
+  usage = (@coverage + @spread) / 2
+  first = @clues[0].strength(usage)
+  last = @clues[@clues.size - 1].strength(usage)
+
+  // The weaker field of a pair counts most, or any number beside order_id would pass for a line's.
+  strength = (3 * min(first, last) + max(first, last)) / 4
+  score = strength * @containment / 100
+  if @is_backward { score / 2 } else { score }
+}
+
+// Either the name or the values can make the case, so each removes a share of the doubt.
+fn Clue.strength(self, usage: Percent) -> Percent {
+  from_name = @name_similarity * @shape.for_name / 100
+  from_values = @shape.for_fitting + usage * @shape.for_usage / 100
+  100 - (100 - from_name) * (100 - from_values) / 100
+}
