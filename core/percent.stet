@@ -7,7 +7,7 @@ pub fn share(part: Int, whole: Int) -> Percent {
   require 0 <= part <= whole, whole > 0
   claim (result == 100) == (part == whole)
 
-  100 * part / whole
+  Int(100 * i128(part) / whole)
 }
 
 test share {

@@ -19,3 +19,7 @@ fn row_of(line: Text) -> Row {
 }
 
 fn parts(text: Str) -> List<Text> { text.split(',').map(part => Text(part)) }
+
+pub fn numbers(first: Int, last: Int, step: Int = 1) -> List<Text> {
+  List.filled_by((last - first) / step + 1, i => "{first + i * step}")
+}

@@ -4,7 +4,8 @@
 // A distinct value, and how many rows have it.
 pub data Entry { code: Int, rows: Size }
 
-pub type Tally { pub readonly entries: List<Entry> }
+// `rows` is the number of rows in all the entries together.
+pub type Tally { pub readonly entries: List<Entry>, pub readonly rows: Size }
   claim is_rising(@entries)
 
 // Where a value that two tallies share is, in the entries of each.
@@ -21,6 +22,7 @@ pub spec fn Tally.has(self, code: Int) -> Bool {
 }
 
 pub fn Tally.of(take codes: List<Int>) -> Tally {
+  claim result.rows == old codes.size
   claim every code in old codes { result.has(code) }
   claim every entry in result.entries { entry.rows == (old codes).count_of(entry.code) > 0 }
 
@@ -47,7 +49,7 @@ pub fn Tally.of(take codes: List<Int>) -> Tally {
     }
   }
 
-  Tally { entries }
+  Tally { entries, rows: codes.size }
 }
 
 // Returns the values that are in both, in order. Each side leaps over what the other lacks, so a

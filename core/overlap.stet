@@ -1,0 +1,101 @@
+// How a field's values lie among a key's: how many are there, where they are, and what they look
+// like.
+
+import ./dataset { Dataset }
+import ./percent { Percent, share }
+import ./scoring { Shape }
+import ./sweep { Match, Tally }
+
+const band_count = 10
+const nearly_all = 90
+
+// Ratings, months and days of the month are runs of at most this many numbers.
+pub const longest_small_run = 31
+
+const flag_words: List<Text> = ["", "-1", "true", "false", "yes", "no"]
+
+pub data Overlap {
+  // How many distinct values are in both.
+  found: Size,
+  // The shares of the field's rows, and of its distinct values, that are in the key.
+  row_share: Percent,
+  value_share: Percent,
+  coverage: Percent,
+  spread: Percent,
+}
+
+// `matches` are the values that the two share, and there has to be one.
+pub fn Overlap.of(field: Tally, key: Tally, matches: [Match]) -> Overlap {
+  require not matches.is_empty()
+
+  Overlap {
+    found: matches.size,
+    row_share: share(matches.sum(found => Int(field.entries[found.in_field].rows)), field.rows),
+    value_share: share(matches.size, field.entries.size),
+    coverage: share(matches.size, key.entries.size),
+    spread: spread_of(matches, key.entries.size),
+  }
+}
+
+// Either share will do. One placeholder such as 0 can fill most rows of a real link, and rare typos
+// can be most of its distinct values.
+pub fn Overlap.fits(self, min_containment: Percent) -> Bool {
+  max(@row_share, @value_share) >= min_containment
+}
+
+pub fn Overlap.containment(self) -> Percent { (@row_share + @value_share) / 2 }
+
+// Cuts the sorted key into bands, and gives each band credit for up to its fair part of the
+// matches. Real references fall all over a key, while small numbers crowd into its first band.
+fn spread_of(matches: [Match], key_size: Size) -> Percent {
+  bands = min(band_count, key_size)
+  var credit = 0
+  for band in 0..bands {
+    start = band * key_size / bands
+    end = (band + 1) * key_size / bands
+    found = matches.partition_point(each => each.in_key < end)
+      - matches.partition_point(each => each.in_key < start)
+
+    credit += min(found * key_size, (end - start) * matches.size)
+  }
+
+  share(credit, key_size * matches.size)
+}
+
+// Judges a single field by the values that it shares with a key.
+pub fn shape_of(dataset: Dataset, field: Tally, matches: [Match], overlap: Overlap) -> Shape {
+  if field.entries.size <= 2 and field.entries.all(entry => is_flag(dataset.text_of(entry.code))) {
+    return :flag
+  }
+
+  // Numbers sort first, so the middle match shows what most of them are.
+  middle = matched_text(dataset, field, matches[matches.size / 2])
+  if middle.to_int() is none {
+    return if middle.size > 1 { :distinctive } else { :ordinary }
+  }
+
+  count = matches.partition_point(found => matched_text(dataset, field, found).to_int() is not none)
+  (lowest, highest) = (matches[0], matches[count - 1])
+  span = matched_number(dataset, field, highest) - matched_number(dataset, field, lowest) + 1
+
+  // If most numbers in a wide range aren't in the key, the field didn't hit it by luck.
+  if span > 100 and span >= 4 * (highest.in_key - lowest.in_key + 1) { return :distinctive }
+
+  // A collection's own ids never repeat, though deleted rows leave gaps in them.
+  if field.rows == field.entries.size and span <= 2 * count { return :counter }
+
+  // An unbroken run is a counter, unless it's long and ends just where the key does.
+  is_run = nearly_all * span <= 100 * count
+  is_whole_key = min(overlap.coverage, overlap.value_share) >= nearly_all
+  if is_run and (count <= longest_small_run or not is_whole_key) { :counter } else { :ordinary }
+}
+
+fn is_flag(text: Str) -> Bool { text.size == 1 or flag_words.has(text.lower_ascii()) }
+
+fn matched_text(dataset: Dataset, field: Tally, found: Match) -> Str {
+  dataset.text_of(field.entries[found.in_field].code)
+}
+
+fn matched_number(dataset: Dataset, field: Tally, found: Match) -> i128 {
+  matched_text(dataset, field, found).to_int() else panic("numbers sort before other texts")
+}

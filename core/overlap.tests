@@ -1,0 +1,66 @@
+import ./samples { collection, numbers, place }
+import ./sweep
+
+fn compare(values: [Text], key_values: [Text]) -> (Overlap, Shape) {
+  collections = [collection("a", "x", values), collection("b", "id", key_values)]
+  dataset = Dataset.of(collections)
+  field = Tally.of(dataset.codes_at(place("a", "x")))
+  key = Tally.of(dataset.codes_at(place("b", "id")))
+  matches = sweep.shared_values(field, key)
+  overlap = Overlap.of(field, key, matches)
+  (overlap, shape_of(dataset, field, matches, overlap))
+}
+
+fn shape(values: [Text], key_values: [Text]) -> Shape { compare(values, key_values).1 }
+
+fn twice(values: List<Text>) -> List<Text> { values + values }
+
+test "shares are counted by rows and by distinct values, without nulls" {
+  (overlap, _) = compare(["0", "0", "0", "0", "0", "1", "2", "3", "-"], numbers(1, 10))
+  expect overlap == Overlap { found: 3, row_share: 37, value_share: 75, coverage: 30, spread: 30 }
+  expect overlap.containment() == 56
+  expect overlap.fits(75) and not overlap.fits(76)
+}
+
+test "spread tells scattered values from those that crowd together" {
+  key = numbers(1, 200)
+  expect compare(numbers(1, 20), key).0.spread == 10
+  expect compare(numbers(1, 200, step: 10), key).0.spread == 100
+  expect compare(numbers(1, 9) + ["200"], key).0.spread == 20
+  expect compare(numbers(1, 100), key).0.spread == 50
+}
+
+test "the whole of a key, of any size, is evenly spread" {
+  key = numbers(1, each(1..25))
+  expect compare(key, key).0.spread == 100
+}
+
+test "two short values are a flag" {
+  expect shape(twice(["0", "1"]), numbers(0, 50)) == :flag
+  expect shape(["Y", "N"], ["M", "N", "Y"]) == :flag
+  expect shape(["TRUE", "false"], ["TRUE", "false"]) == :flag
+  expect shape(["US", "CA"], ["CA", "MX", "US"]) == :distinctive
+}
+
+test "ratings, ages and a collection's own ids are counters" {
+  expect shape(twice(numbers(1, 5)), numbers(1, 5)) == :counter
+  expect shape(twice(numbers(18, 90)), numbers(1, 100)) == :counter
+  expect shape(twice(numbers(1, 100)), numbers(1, 60)) == :counter
+  expect shape(numbers(1, 100), numbers(1, 100)) == :counter
+  expect shape(numbers(1, 100, step: 2), numbers(1, 100)) == :counter
+  expect shape(twice(["001", "002", "003"]), ["001", "002", "003", "004"]) == :counter
+}
+
+test "numbers that are scattered, or that use all of a long key, are ordinary" {
+  expect shape(twice(numbers(1, 100, step: 3)), numbers(1, 100)) == :ordinary
+  expect shape(twice(numbers(1, 100)), numbers(1, 100)) == :ordinary
+  expect shape(["A", "B", "C"], ["A", "B", "C", "D"]) == :ordinary
+}
+
+test "texts, and numbers from a sparse key, are distinctive" {
+  expect shape(["0", "C17", "C20"], ["0", "C17", "C18", "C20"]) == :distinctive
+  expect shape(["1000", "1700", "2400"], numbers(1000, 3000, step: 100)) == :distinctive
+
+  extremes: List<Text> = ["{Int.min_value()}", "{Int.max_value()}"]
+  expect shape(extremes, extremes) == :distinctive
+}
