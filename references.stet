@@ -1,11 +1,42 @@
 // Finds which fields in one record collection probably refer to keys in another.
+//
+//     for proposal in references.discover([customers, orders]) {
+//       for link in proposal.links { Console.print("{link}") }
+//     }
 
 pub module
 
+import ./core/dataset { Dataset }
+import ./core/links
+import ./core/percent
+import ./core/ranking
 import ./core/records
+import ./core/scoring
+import ./core/search
 
+// What goes in.
 pub type Collection = records.Collection
 pub type Row = records.Row
-pub type Place = records.Place
+pub type Options = search.Options
 pub type Problem = records.Problem
 pub type Reason = records.Reason
+
+// What comes out.
+pub type Proposal = ranking.Proposal
+pub type Link = links.Link
+pub type Place = records.Place
+pub type Cardinality = links.Cardinality
+pub type Orphan = links.Orphan
+pub type Evidence = scoring.Evidence
+pub type Clue = scoring.Clue
+pub type Shape = scoring.Shape
+pub type Percent = percent.Percent
+
+// Returns a proposal for each field, or pair of fields, that probably refers to a key, with the
+// likeliest first. It fails if a name is repeated, or a row or a key doesn't fit its collection.
+pub fn discover(collections: [Collection], options: Options = Options {}) -> List<Proposal>
+    fails Problem {
+  dataset = Dataset.of(collections)
+  candidates = search.candidates(dataset, options)
+  ranking.rank(candidates.map(candidate => links.measure(dataset, candidate)))
+}

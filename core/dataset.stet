@@ -1,7 +1,7 @@
 // The collections with each text replaced by a number, so that sorting and sweeping a field, or a
 // pair of fields, only compares numbers.
 
-import ./records { Collection, Place }
+import ./records { Collection, Place, Problem }
 
 // A text's position among all the dataset's distinct texts. Two of these fit in an Int.
 type TextId = u32 where it < 1 << 31
@@ -16,8 +16,9 @@ pub type Dataset {
   columns: List<List<Column>>,
 }
 
-// The collections have to be ones that `records.validate` accepts.
-pub fn Dataset.of(collections: [Collection]) -> Dataset {
+pub fn Dataset.of(collections: [Collection]) -> Dataset fails Problem {
+  records.validate(collections)
+
   texts = distinct_texts(collections)
   var ids = Map<Str, TextId>()
   for at, text in texts { ids[text] = TextId(at) }

@@ -1,0 +1,87 @@
+// Tries fields against keys, and returns the candidates that score well enough.
+
+import ./dataset { Dataset }
+import ./links { Candidate }
+import ./names { Name }
+import ./overlap { Overlap, shape_of }
+import ./percent { Percent }
+import ./records { Collection, Place }
+import ./scoring { Clue, Evidence, default_min_score }
+import ./sweep { Tally }
+
+pub data Options {
+  // A link that scores less than this is left out.
+  min_score: Percent = default_min_score,
+  // A link needs this share of the field's rows, or of its distinct values, to be in the key.
+  min_containment: Percent = 50,
+}
+
+data Field { place: Place, name: Name, tally: Tally }
+
+// How one field compares with one field of a key.
+data Comparison { overlap: Overlap, clue: Clue }
+
+pub fn candidates(dataset: Dataset, options: Options) -> List<Candidate> {
+  tables = dataset.collections.map(collection => fields_of(dataset, collection))
+
+  var found = List<Candidate>()
+  for at, collection in dataset.collections {
+    for key in distinct_keys(collection) {
+      parts = key.map(name => collection.fields.find(name) else panic("keys were validated"))
+      if parts is [only] {
+        for fields in tables {
+          found.append(singles(dataset, fields, tables[at][only], options))
+        }
+      }
+    }
+  }
+
+  found
+}
+
+fn fields_of(dataset: Dataset, collection: Collection) -> List<Field> {
+  collection.fields.map(field => {
+    place = Place { collection: collection.name, fields: [field] }
+    name = Name.of(collection.name, field, is_key: collection.keys.has(place.fields))
+    Field { place, name, tally: Tally.of(dataset.codes_at(place)) }
+  })
+}
+
+// A key that's given twice, even in another order, would otherwise tie with itself.
+fn distinct_keys(collection: Collection) -> List<List<Text>> {
+  var seen = Set<List<Text>>()
+  collection.keys.filter(key => seen.add(key.sorted()))
+}
+
+// Returns the candidates from one collection's fields to a key of one field.
+fn singles(dataset: Dataset, fields: [Field], key: Field, options: Options) -> List<Candidate> {
+  fields.filter_map(field => {
+    if field.place == key.place { return none }
+
+    comparison = try compare(dataset, field, key)
+    evidence = try options.admit(comparison.overlap, [comparison.clue])
+    some(Candidate { source: field.place, target: key.place, evidence })
+  })
+}
+
+// Returns none if the two have no value in common.
+fn compare(dataset: Dataset, field: Field, key: Field) -> Comparison? {
+  matches = sweep.shared_values(field.tally, key.tally)
+  if matches.is_empty() { return none }
+
+  overlap = Overlap.of(field.tally, key.tally, matches)
+  shape = shape_of(dataset, field.tally, matches, overlap)
+  Comparison { overlap, clue: Clue { name_similarity: field.name.similarity_to(key.name), shape } }
+}
+
+// Returns the evidence for a candidate, if it's enough.
+fn Options.admit(self, overlap: Overlap, take clues: List<Clue>) -> Evidence? {
+  evidence = Evidence {
+    containment: overlap.containment(),
+    coverage: overlap.coverage,
+    spread: overlap.spread,
+    clues,
+  }
+
+  if overlap.fits(@min_containment) and evidence.score() >= @min_score { evidence } else { none }
+}

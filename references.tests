@@ -1,0 +1,130 @@
+import random
+import ./core/samples { collection, numbers }
+
+// Makes a collection from its columns, which have to be the same length.
+fn table(name: Str, keys: [Text], columns: [(Text, List<Text>)]) -> Collection {
+  fields = columns.map(column => column.0).join(",")
+  rows = List.filled_by(columns[0].1.size, row => columns.map(column => column.1[row]).join(","))
+  collection(name, fields, rows, keys)
+}
+
+fn ids(name: Str, count: Int) -> Collection { collection(name, "id", numbers(1, count), ["id"]) }
+
+fn picks(count: Size, choices: [Text], seed: u64) -> List<Text> {
+  var rng = random.new(seed)
+  List.filled_by(count, _ => choices[rng.below(choices.size)])
+}
+
+// The best links of every proposal, in the order of their names.
+fn found(collections: [Collection], options: Options = Options {}) -> List<Text> {
+  best = discover(collections, options).flat_map(proposal => proposal.links)
+  best.map(link => "{link.source} -> {link.target}").sorted()
+}
+
+test "a shop's links are found, and its small numbers are left alone" (seed: u32) {
+  customers = table(
+    "customers",
+    ["id"],
+    [
+      ("id", numbers(1, 100)),
+      ("age", picks(100, numbers(18, 80), seed)),
+      ("is_active", picks(100, ["0", "1"], u64(seed) + 1)),
+      ("order_count", picks(100, numbers(0, 12), u64(seed) + 2)),
+    ],
+  )
+
+  orders = table(
+    "orders",
+    ["id"],
+    [
+      ("id", numbers(1, 400)),
+      ("customer_id", picks(400, numbers(1, 100), u64(seed) + 3)),
+      ("product_id", picks(400, numbers(1, 12), u64(seed) + 4)),
+      ("status", picks(400, numbers(1, 5), u64(seed) + 5)),
+      ("rating", picks(400, numbers(1, 5), u64(seed) + 6)),
+      ("month", picks(400, numbers(1, 12), u64(seed) + 7)),
+      (
+        "quantity",
+        picks(400, ["1", "1", "1", "2", "2", "3", "4", "6", "24", "100"], u64(seed) + 8),
+      ),
+    ],
+  )
+
+  expect found([customers, orders, ids("products", 12), ids("statuses", 5)]) == [
+    "orders.customer_id -> customers.id",
+    "orders.product_id -> products.id",
+    "orders.status -> statuses.id",
+  ]
+}
+
+test "with no help from its name, a field goes to the key that it's spread over" {
+  log = collection("log", "c7", picks(600, numbers(1, 200), 1))
+  expect found([log, ids("a", 200), ids("b", 5000), ids("c", 40)]) == ["log.c7 -> a.id"]
+}
+
+test "a few distinctive values are enough" {
+  users = collection("users", "login", numbers(1, 500).map(n => "u{n}"), ["login"])
+  posts = collection("posts", "author", ["u7", "u7", "u31"])
+  expect found([users, posts]) == ["posts.author -> users.login"]
+}
+
+test "a field that names its target is found, though it uses little of it" {
+  orders = collection("orders", "customer_id", ["1", "2", "2", "3"])
+  expect found([orders, ids("customers", 900), ids("colors", 3)])
+    == ["orders.customer_id -> customers.id"]
+}
+
+test "a collection can refer to itself, but a key isn't linked to itself" {
+  staff = collection("staff", "id,manager_id", ["1,-", "2,1", "3,1", "4,2", "5,3"], ["id"])
+  expect found([staff]) == ["staff.manager_id -> staff.id"]
+}
+
+test "a field that fits several targets equally well is shown with all of them" {
+  codes: List<Text> = ["north", "south", "east"]
+  collections = [
+    collection("stores", "code", codes, ["code"]),
+    collection("trips", "origin", ["north", "east", "north"]),
+    collection("depots", "code", codes, ["code", "code"]),
+    collection("winds", "code", codes + ["west"], ["code"]),
+  ]
+
+  trips = discover(collections).filter(proposal => proposal.links[0].source.collection == "trips")
+  expect trips.size == 1
+  expect trips[0].links.map(link => "{link.target}") == ["depots.code", "stores.code"]
+  expect trips[0].runners_up.map(link => "{link.target}") == ["winds.code"]
+}
+
+test "a link survives a placeholder in most rows, or many rare typos" {
+  placeholders = collection("a", "user_id", List.filled(60, Text("0")) + numbers(1, 40))
+  typos = collection("b", "user_id", picks(500, numbers(1, 40), 1) + numbers(101, 160))
+  links = discover([placeholders, typos, ids("users", 40)]).flat_map(proposal => proposal.links)
+
+  // These are 97 times a containment of 68%, and a counter's 94 times 64%.
+  expect links.map(link => "{link}") == [
+    "a.user_id -> users.id: score 65, one to one, 1 orphan",
+    "b.user_id -> users.id: score 60, many to one, 60 orphans",
+  ]
+
+  expect links[0].orphans == [Orphan { values: ["0"], rows: 60 }]
+}
+
+test "the options widen or narrow the search" {
+  collections = [collection("a", "rating,user_id", ["1,1", "2,2", "3,3", "3,99"]), ids("users", 9)]
+  expect found(collections) == ["a.user_id -> users.id"]
+  expect found(collections, Options { min_score: 0 }).has("a.rating -> users.id")
+  expect found(collections, Options { min_containment: 76 }).is_empty()
+}
+
+test "nothing is proposed without a value in common" {
+  anything = Options { min_score: 0, min_containment: 0 }
+  expect found([], anything).is_empty()
+  expect found([collection("a", "user_id", ["-", "-"]), ids("users", 3)], anything).is_empty()
+  expect found([collection("a", "user_id", ["1"]), ids("users", 0)], anything).is_empty()
+}
+
+test "collections that don't make sense are refused" {
+  expect discover([ids("a", 1), ids("a", 2)]) fails Problem {
+    collection: "a",
+    reason: :repeated_collection,
+  }
+}
