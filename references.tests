@@ -128,3 +128,66 @@ test "collections that don't make sense are refused" {
     reason: :repeated_collection,
   }
 }
+
+// 200 orders, which have from one to five lines each.
+fn order_lines() -> Collection {
+  rows = List
+    .filled_by(200, i => i + 1)
+    .flat_map(order => numbers(1, order % 5 + 1).map(line => "{order},{line}"))
+
+  collection("order_lines", "order_id,line_no", rows, ["order_id,line_no"])
+}
+
+test "a pair is found in either order, and a quantity isn't taken for a line number" {
+  rows = List.filled_by(100, i => "{2 * i % 5 + 1},{i % 2 + 1},{2 * i + 5}")
+  returns = collection("returns", "line_no,quantity,order_id", rows[..98])
+  proposals = discover([returns, order_lines()])
+  expect proposals.size == 1 and proposals[0].runners_up.is_empty()
+
+  link = proposals[0].links[0]
+  expect "{link.source} -> {link.target}"
+    == "returns.(order_id, line_no) -> order_lines.(order_id, line_no)"
+
+  expect link.is_exact() and link.cardinality == :one_to_one
+}
+
+test "a pair with no telling names is found by avoiding the key's gaps" {
+  lines = order_lines()
+  var rng = random.new(1)
+  rows = List.filled_by(150, _ => lines.rows[rng.below(lines.rows.size)])
+  expect found([Collection { name: "t", fields: ["c1", "c2"], rows }, lines])
+    == ["t.(c1, c2) -> order_lines.(order_id, line_no)"]
+}
+
+test "two fields that each fit aren't a link unless they fit as pairs" {
+  seats = collection("seats", "hall,seat", ["east,a1", "west,b2"], ["hall,seat"])
+  crossed = collection("tickets", "hall,seat", ["east,b2", "west,a1"])
+  expect found([seats, crossed], Options { min_score: 0, min_containment: 0 }).is_empty()
+
+  mixed = collection("tickets", "hall,seat", ["east,a1", "west,b2", "east,b2", "-,c3"])
+  link = discover([seats, mixed])[0].links[0]
+  expect link.orphans == [Orphan { values: ["east", "b2"], rows: 1 }]
+}
+
+test "a pair is exact, whatever its fields hold beside a null" {
+  seats = collection("seats", "hall,seat", ["east,a1"], ["hall,seat"])
+  tickets = collection("tickets", "hall,seat", ["east,a1", "x,-", "y,-", "z,-", "-,q", "-,r"])
+  expect discover([seats, tickets])[0].links[0].is_exact()
+}
+
+test "a field that every key shares doesn't hide which target the other names" {
+  rows = List.filled_by(80, i => "{i % 2 + 1},{i / 2 + 1}")
+  collections = [
+    collection("orders", "tenant_id,user_id", rows + rows),
+    collection("products", "tenant_id,id", rows, ["tenant_id,id"]),
+    collection("users", "tenant_id,id", rows, ["tenant_id,id", "id,tenant_id"]),
+  ]
+
+  expect found(collections) == ["orders.(tenant_id, user_id) -> users.(tenant_id, id)"]
+}
+
+test "a pair can share a field with its own collection's key" {
+  rows: List<Text> = ["acme,1,-", "acme,2,1", "acme,3,2", "bolt,1,-", "bolt,2,1"]
+  expect found([collection("staff", "firm,id,manager_id", rows, ["firm,id"])])
+    == ["staff.(firm, manager_id) -> staff.(firm, id)"]
+}

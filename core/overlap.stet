@@ -7,7 +7,7 @@ import ./scoring { Shape }
 import ./sweep { Match, Tally }
 
 const band_count = 10
-const nearly_all = 90
+pub const nearly_all = 90
 
 // Ratings, months and days of the month are runs of at most this many numbers.
 pub const longest_small_run = 31

@@ -1,12 +1,14 @@
 // Tries fields against keys, and returns the candidates that score well enough.
 
+part pairs
+
 import ./dataset { Dataset }
 import ./links { Candidate }
 import ./names { Name }
-import ./overlap { Overlap, shape_of }
+import ./overlap { Overlap, longest_small_run, nearly_all, shape_of }
 import ./percent { Percent }
 import ./records { Collection, Place }
-import ./scoring { Clue, Evidence, default_min_score }
+import ./scoring { Clue, Evidence, Shape, default_min_score }
 import ./sweep { Tally }
 
 pub data Options {
@@ -16,7 +18,8 @@ pub data Options {
   min_containment: Percent = 50,
 }
 
-data Field { place: Place, name: Name, tally: Tally }
+// `partners` are the fields that this one makes a key with.
+data Field { place: Place, name: Name, tally: Tally, partners: List<Text> }
 
 // How one field compares with one field of a key.
 data Comparison { overlap: Overlap, clue: Clue }
@@ -28,9 +31,12 @@ pub fn candidates(dataset: Dataset, options: Options) -> List<Candidate> {
   for at, collection in dataset.collections {
     for key in distinct_keys(collection) {
       parts = key.map(name => collection.fields.find(name) else panic("keys were validated"))
-      if parts is [only] {
+      if parts is [first, second] {
+        pair_key = PairKey.of(dataset, tables[at][first], tables[at][second])
+        for fields in tables { found.append(pairs(dataset, fields, pair_key, options)) }
+      } else {
         for fields in tables {
-          found.append(singles(dataset, fields, tables[at][only], options))
+          found.append(singles(dataset, fields, tables[at][parts[0]], options))
         }
       }
     }
@@ -43,7 +49,11 @@ fn fields_of(dataset: Dataset, collection: Collection) -> List<Field> {
   collection.fields.map(field => {
     place = Place { collection: collection.name, fields: [field] }
     name = Name.of(collection.name, field, is_key: collection.keys.has(place.fields))
-    Field { place, name, tally: Tally.of(dataset.codes_at(place)) }
+    partners = collection.keys
+      .filter(key => key.has(field))
+      .flat_map(key => key.filter(other => other != field))
+
+    Field { place, name, tally: Tally.of(dataset.codes_at(place)), partners }
   })
 }
 

@@ -1,0 +1,90 @@
+// Tries each two fields of a collection against a key of two fields.
+
+part of search
+
+// A key is ragged if it lacks a fair part of the pairs that its fields' values could make.
+data PairKey { first: read Field, second: read Field, place: Place, tally: Tally, is_ragged: Bool }
+
+// A field that has a value in common with one field of a PairKey.
+data Half { field: read Field, comparison: Comparison }
+
+fn PairKey.of(dataset: Dataset, first: Field, second: Field) -> PairKey {
+  place = joined(first, second)
+  tally = Tally.of(dataset.codes_at(place))
+  possible = first.tally.entries.size * second.tally.entries.size
+  PairKey { first, second, place, is_ragged: tally.entries.size <= possible - possible / 4, tally }
+}
+
+fn pairs(dataset: Dataset, fields: [Field], key: PairKey, options: Options) -> List<Candidate> {
+  seconds = halves(dataset, fields, key.second)
+  halves(dataset, fields, key.first).flat_map(first => {
+    seconds.filter_map(second => try_pair(dataset, first, second, key, options))
+  })
+}
+
+fn halves(dataset: Dataset, fields: [Field], key_field: Field) -> List<Half> {
+  var found = List<Half>()
+  for field in fields {
+    if compare(dataset, field, key_field) is some(comparison) {
+      found.push(Half { field, comparison })
+    }
+  }
+
+  found
+}
+
+fn try_pair(
+  dataset: Dataset,
+  first: Half,
+  second: Half,
+  key: PairKey,
+  options: Options,
+) -> Candidate? {
+  source = joined(first.field, second.field)
+  if first.field.place == second.field.place or source == key.place { return none }
+
+  // Sorting a pair's rows is the slow part, so skip it if even a perfect fit would score too
+  // little.
+  perfect = Overlap {
+    found: key.tally.entries.size,
+    row_share: 100,
+    value_share: 100,
+    coverage: 100,
+    spread: 100,
+  }
+
+  if options.admit(perfect, key.clues(first, second, perfect)) is none { return none }
+
+  tally = Tally.of(dataset.codes_at(source))
+  matches = sweep.shared_values(tally, key.tally)
+  if matches.is_empty() { return none }
+
+  overlap = Overlap.of(tally, key.tally, matches)
+  evidence = try options.admit(overlap, key.clues(first, second, overlap))
+  Candidate { source, target: key.place, evidence }
+}
+
+fn PairKey.clues(self, first: Half, second: Half, overlap: Overlap) -> List<Clue> {
+  is_own_key = first.field.partners.has(second.field.place.fields[0])
+  avoids_gaps = @is_ragged and overlap.value_share == 100 and overlap.found > longest_small_run
+  [first.comparison, second.comparison].map(alone => {
+    is_whole = alone.overlap.coverage >= nearly_all
+    Clue { ..alone.clue, shape: shape_in_pair(alone.clue.shape, is_own_key, avoids_gaps, is_whole) }
+  })
+}
+
+// `is_whole` says that the field uses nearly all the values of its half of the key.
+table shape_in_pair(alone: Shape, is_own_key: Bool, avoids_gaps: Bool, is_whole: Bool) -> Shape {
+  // A collection's own (tenant, id) counts up within each tenant, just as another's does.
+  :ordinary         | true  | _    | _    => :counter
+
+  // Unrelated fields would fall into the gaps of a ragged key, so it's telling if many pairs all
+  // avoid them. But a quantity of 1 or 2 can do that among line numbers that go much higher.
+  :ordinary         | false | true | _    => :distinctive
+  :flag or :counter | false | true | true => :distinctive
+  _                 | _     | _    | _    => alone
+}
+
+fn joined(first: Field, second: Field) -> Place {
+  Place { ..first.place, fields: first.place.fields + second.place.fields }
+}
