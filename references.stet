@@ -6,6 +6,7 @@
 
 pub module
 
+import csv
 import ./core/dataset { Dataset }
 import ./core/links
 import ./core/percent
@@ -39,4 +40,21 @@ pub fn discover(collections: [Collection], options: Options = Options {}) -> Lis
   dataset = Dataset.of(collections)
   candidates = search.candidates(dataset, options)
   ranking.rank(candidates.map(candidate => links.measure(dataset, candidate)))
+}
+
+// Reads a collection from CSV text whose first row names the fields. A cell is null if it's spelled
+// as one of `nulls`.
+pub fn read_csv(
+  name: Str,
+  text: Str,
+  take keys: List<List<Text>> = [],
+  separator: csv.Separator = ',',
+  nulls: [Text] = [""],
+) -> Collection fails csv.ParseError {
+  var reader = csv.named_reader(text, separator), rows = List<Row>()
+  while reader.next() {
+    rows.push(reader.row.map(cell => if nulls.has(cell) { none } else { some(cell) }))
+  }
+
+  Collection { name, fields: reader.names, rows, keys }
 }

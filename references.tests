@@ -191,3 +191,38 @@ test "a pair can share a field with its own collection's key" {
   expect found([collection("staff", "firm,id,manager_id", rows, ["firm,id"])])
     == ["staff.(firm, manager_id) -> staff.(firm, id)"]
 }
+
+test "of two keys that fit each other, the one that names the other refers to it" {
+  people = numbers(1, 50).map(n => "p{n}")
+  users = collection("users", "id", people, ["id"])
+  profiles = collection("profiles", "user_id", people, ["user_id"])
+  expect found([users, profiles]) == ["profiles.user_id -> users.id"]
+
+  links = discover([users, profiles], Options { min_score: 0 }).flat_map(each => each.links)
+  expect links.map(link => link.evidence.is_backward) == [false, true]
+}
+
+test "without names, the smaller key refers to the larger, and equal ones to each other" {
+  rows = List.filled_by(50, n => "x{n},y{n % 7}")
+  large = collection("a", "p,q", rows, ["p,q"])
+  expect found([large, collection("b", "r,s", rows[..40], ["s,r"])]) == ["b.(r, s) -> a.(p, q)"]
+  expect found([large, collection("b", "r,s", rows, ["s,r"])])
+    == ["a.(q, p) -> b.(s, r)", "b.(r, s) -> a.(p, q)"]
+}
+
+test "CSV is read with its header, and an empty cell is null" {
+  orders = read_csv("orders", "id,note\r\n1,\"a, b\"\r\n2,\r\n", [["id"]])
+  expect orders.fields == ["id", "note"] and orders.keys == [["id"]]
+  expect orders.rows == [["1", "a, b"], ["2", none]]
+  expect discover([orders]).is_empty()
+}
+
+test "CSV can have another separator, and other spellings of null" {
+  orders = read_csv("orders", "a;b;c\nNULL;;\\N\n", separator: ';', nulls: ["NULL", `\N`])
+  expect orders.rows == [[none, "", none]]
+}
+
+test "broken CSV is refused, with its line" {
+  expect read_csv("a", "x,y\n1,2\n3\n") fails csv.ParseError { line: 3, kind: :wrong_cell_count }
+  expect read_csv("a", "x,x\n") fails csv.ParseError { line: 1, kind: :duplicate_column }
+}

@@ -42,7 +42,23 @@ pub fn candidates(dataset: Dataset, options: Options) -> List<Candidate> {
     }
   }
 
-  found
+  mark_backward(edit found)
+  found.filter(candidate => candidate.evidence.score() >= options.min_score)
+}
+
+// Two keys that share most of their values each fit the other, but usually just one refers.
+fn mark_backward(edit found: List<Candidate>) {
+  scores = Map.of(found, each => (route(each.source, each.target), each.evidence.score()))
+  for edit candidate in found {
+    opposite = scores.get(route(candidate.target, candidate.source)) else continue
+    candidate.evidence.is_backward = opposite > candidate.evidence.score()
+  }
+}
+
+// Identifies a link, whichever of its two fields is written first.
+fn route(source: Place, target: Place) -> (Text, Text, List<(Text, Text)>) {
+  joins = List.filled_by(source.fields.size, at => (source.fields[at], target.fields[at]))
+  (source.collection, target.collection, joins.sorted())
 }
 
 fn fields_of(dataset: Dataset, collection: Collection) -> List<Field> {
