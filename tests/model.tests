@@ -1,0 +1,162 @@
+// Compares the package, on random collections, with a slow model that looks at rows directly.
+
+import random
+import references { Collection, Link, Options, Percent, Place, Proposal, Row }
+
+const field_names: List<Text> = ["id", "user_id", "line_no", "x"]
+const odd_values: List<Text> = ["", "01", "-1", "a", "ab", "true"]
+
+// Values and names come from small pools, so that fields often overlap and targets often tie.
+fn world(seed: u32) -> List<Collection> {
+  var rng = random.new(seed), collections = List<Collection>()
+  (range, most_rows) = if seed % 4 == 0 { (9, 60) } else { (3, 7) }
+  for name in ["users", "left", "right"] {
+    var rows = List.filled_by(rng.below(most_rows), _ => random_row(edit rng, range))
+    if rng.below(2) == 0 and collections.last() is some(earlier) {
+      rows = earlier.rows.last_items(earlier.rows.size - rng.below(earlier.rows.size / 3 + 1))
+    }
+
+    keys = List.filled_by(rng.below(4), _ => {
+      var key = copy field_names
+      rng.shuffle(edit key)
+      key.truncate(1 + rng.below(2))
+      key
+    })
+
+    collections.push(Collection { name, fields: field_names, rows, keys })
+  }
+
+  collections
+}
+
+fn random_row(edit rng: random.Rng, range: Int) -> Row {
+  List.filled_by(field_names.size, _ => match rng.below(12) {
+    0 => none
+    1 => some(odd_values[rng.below(odd_values.size)])
+    else => some("{rng.below(range)}")
+  })
+}
+
+// The values of each row that has no null in these fields.
+fn values_at(collections: [Collection], place: Place) -> List<List<Text>> {
+  collection = collections.first_where(each => each.name == place.collection) else panic("no such")
+  collection.rows
+    .map(row => place.fields.filter_map(field => row[try collection.fields.find(field)]))
+    .filter(values => values.size == place.fields.size)
+}
+
+fn expected_links(collections: [Collection], min_containment: Int) -> List<(Place, Place)> {
+  var sources = List<Place>(), targets = List<Place>()
+  for collection in collections {
+    for first in collection.fields {
+      sources.push(Place { collection: collection.name, fields: [first] })
+      for second in collection.fields.filter(field => field != first) {
+        sources.push(Place { collection: collection.name, fields: [first, second] })
+      }
+    }
+
+    for at, key in collection.keys {
+      is_repeat = collection.keys[..at].any(earlier => earlier.sorted() == key.sorted())
+      if not is_repeat {
+        targets.push(Place { collection: collection.name, fields: key })
+      }
+    }
+  }
+
+  var links = List<(Place, Place)>()
+  for target in targets {
+    key = values_at(collections, target)
+    for source in sources {
+      if source == target or source.fields.size != target.fields.size { continue }
+      rows = values_at(collections, source)
+      found = rows.filter(values => key.has(values))
+      fits_by_rows = 100 * found.size >= min_containment * rows.size
+      fits_by_values = 100 * Set.of(found).size >= min_containment * Set.of(rows).size
+      if found.size > 0 and (fits_by_rows or fits_by_values) { links.push((source, target)) }
+    }
+  }
+
+  links.sorted()
+}
+
+fn all_links(proposals: [Proposal]) -> List<Link> {
+  proposals.flat_map(proposal => proposal.links + proposal.runners_up)
+}
+
+fn is_same_source(a: Link, b: Link) -> Bool {
+  a.source.collection == b.source.collection and Set.of(a.source.fields) == Set.of(b.source.fields)
+}
+
+test "every field and pair that fits a key is found, and no other" (seed: u32, least: Percent) {
+  collections = world(seed)
+  proposals = references.discover(collections, Options { min_score: 0, min_containment: least })
+  expect all_links(proposals).map(link => (link.source, link.target)).sorted()
+    == expected_links(collections, least)
+}
+
+test "each link's orphans and cardinality are those of the rows" (seed: u32) {
+  collections = world(seed)
+  for link in all_links(references.discover(collections, Options { min_score: 0 })) {
+    rows = values_at(collections, link.source)
+    key = values_at(collections, link.target)
+    orphaned = rows.filter(values => not key.has(values))
+    expect link.is_exact() == orphaned.is_empty()
+    expect link.is_exact() == (link.evidence.containment == 100)
+    expect link.orphans.flat_map(orphan => List.filled(orphan.rows, orphan.values)).sorted()
+      == orphaned.sorted()
+
+    expect link.orphans.size == Set.of(orphaned).size
+    expect link.cardinality.is_from_many
+      == key.any(values => rows.count(each => each == values) > 1)
+    expect link.cardinality.is_to_many == rows.any(values => key.count(each => each == values) > 1)
+  }
+}
+
+test "a proposal has all of one field's targets, and its best ones tie" (seed: u32) {
+  proposals = references.discover(world(seed), Options { min_score: 0 })
+  links = all_links(proposals)
+  expect proposals.map(proposal => -proposal.links[0].score).is_sorted()
+
+  for proposal in proposals {
+    rivals = links.filter(link => is_same_source(link, proposal.links[0]))
+    expect proposal.links == rivals.filter(link => rivals.all(other => other.score <= link.score))
+    expect proposal.links + proposal.runners_up == rivals
+    expect rivals.map(link => -link.score).is_sorted()
+  }
+}
+
+test "a copy of a target ties with it" (seed: u32) {
+  var collections = world(seed)
+  collections[2] = Collection { ..collections[1], name: "right" }
+  collections[0].keys = []
+
+  for proposal in references.discover(collections, Options { min_score: 0 }) {
+    if proposal.links[0].source.collection != "users" { continue }
+    expect proposal.links.count(link => link.target.collection == "left") * 2 == proposal.links.size
+  }
+}
+
+test "a higher min_score only leaves out the links below it" (seed: u32, min_score: Percent) {
+  collections = world(seed)
+  everything = all_links(references.discover(collections, Options { min_score: 0 }))
+  expect all_links(references.discover(collections, Options { min_score }))
+    == everything.filter(link => link.score >= min_score)
+}
+
+test "the order of collections, fields and rows changes nothing" (seed: u32) {
+  collections = world(seed)
+  var rng = random.new(seed), reordered = collections.reversed()
+  for edit collection in reordered {
+    rng.shuffle(edit collection.rows)
+    collection.fields.reverse()
+    for edit row in collection.rows { row.reverse() }
+  }
+
+  options = Options { min_score: 0 }
+  expect references.discover(reordered, options) == references.discover(collections, options)
+}
+
+test "any collections are either refused or searched" (collections: List<Collection>) {
+  proposals = references.discover(collections) catch _ { return }
+  expect proposals.all(proposal => not proposal.links.is_empty())
+}
