@@ -1,7 +1,7 @@
 // The collections with each text replaced by a number, so that sorting and sweeping a field, or a
 // pair of fields, only compares numbers.
 
-import ./records { Collection, Place, Problem }
+import ./records { Collection, Place, Problem, values_at }
 
 // A text's position among all the dataset's distinct texts. Two of these fit in an Int.
 type TextId = u32 where it < 1 << 31
@@ -15,13 +15,51 @@ pub type Dataset {
   texts: List<Str>,
   columns: List<List<Column>>,
 }
+  claim has_no_repeats(@texts)
+  claim @columns.size == @collections.size
+  claim every at in 0..@columns.size { are_columns_of(@collections[at], @columns[at], @texts) }
+
+spec fn has_no_repeats(texts: [Str]) -> Bool {
+  every j in 0..texts.size {
+    every i in 0..j { texts[i] != texts[j] }
+  }
+}
+
+spec fn are_columns_of(collection: Collection, columns: [Column], texts: [Str]) -> Bool {
+  columns.size == collection.fields.size
+    and every field in 0..columns.size { is_column_of(collection, field, columns[field], texts) }
+}
+
+spec fn is_column_of(collection: Collection, field: Int, column: Column, texts: [Str]) -> Bool {
+  column.size == collection.rows.size and every at in 0..column.size {
+    collection.rows[at].get(field) is some(cell) and stands_for(column[at], cell, texts)
+  }
+}
+
+spec fn stands_for(id: TextId?, cell: Text?, texts: [Str]) -> Bool {
+  if id is some(at) {
+    at < texts.size and cell is some(text) and texts[at] == text
+  } else {
+    cell is none
+  }
+}
+
+spec fn are_ids_of(texts: [Str], ids: Map<Str, TextId>) -> Bool {
+  every text, id in ids { id < texts.size and texts[id] == text }
+}
 
 pub fn Dataset.of(collections: [Collection]) -> Dataset fails Problem {
+  claim if succeeds { result.collections == collections }
+
   records.validate(collections)
 
   texts = distinct_texts(collections)
   var ids = Map<Str, TextId>()
-  for at, text in texts { ids[text] = TextId(at) }
+  for at, text in texts {
+    invariant are_ids_of(texts, ids)
+
+    ids[text] = TextId(at)
+  }
 
   columns = collections.map(collection => {
     List.filled_by(collection.fields.size, field => column_of(collection, field, ids))
@@ -32,6 +70,8 @@ pub fn Dataset.of(collections: [Collection]) -> Dataset fails Problem {
 
 // Whole numbers come first, by their value, and then the other texts.
 fn distinct_texts(collections: [Collection]) -> List<Str> {
+  claim has_no_repeats(result)
+
   var seen = Set<Str>()
   for collection in collections {
     for row in collection.rows {
@@ -57,6 +97,7 @@ fn column_of(collection: Collection, field: Size, ids: Map<Str, TextId>) -> Colu
 // field's text and of the last's, which are the same if there's one field.
 pub fn Dataset.codes_at(self, place: Place) -> List<Int> {
   require 1 <= place.fields.size <= 2
+  claim @are_codes_of(values_at(@collections, place), result, place.fields.size)
 
   at = @collections.find_where(collection => collection.name == place.collection)
     else panic("no such collection")
@@ -66,7 +107,14 @@ pub fn Dataset.codes_at(self, place: Place) -> List<Int> {
   lasts = @columns[at][fields.find(place.fields[place.fields.size - 1]) else panic("no such field")]
 
   var codes = List<Int>()
+  spec collection = @collections[at]
   for row, cell in firsts {
+    invariant @are_codes_of(
+      collection.rows[..row].filter_map(each => collection.values_in(each, place.fields)),
+      codes,
+      place.fields.size,
+    )
+
     if cell is some(first) and lasts[row] is some(last) {
       codes.push(Int(first) * first_weight + last)
     }
@@ -80,6 +128,32 @@ pub fn Dataset.text_of(self, code: Int) -> Str { @texts[code / first_weight] }
 
 // Returns the texts that a code stands for, given how many fields it was made from.
 pub fn Dataset.values_of(self, code: Int, width: Size) -> List<Text> {
+  claim if @is_code(code, width) { result == @decoded(code, width) }
+
   first = @text_of(code)
   if width == 1 { [first] } else { [first, @texts[code % first_weight]] }
+}
+
+pub spec fn Dataset.is_code(self, code: Int, width: Int) -> Bool {
+  code >= 0
+    and code / first_weight < @texts.size
+    and code % first_weight < @texts.size
+    and (width != 1 or code / first_weight == code % first_weight)
+}
+
+pub spec fn Dataset.decoded(self, code: Int, width: Int) -> List<Text> {
+  first = @texts.get(code / first_weight) else return []
+  last = @texts.get(code % first_weight) else return []
+  if width == 1 { [first] } else { [first, last] }
+}
+
+pub spec fn Dataset.are_codes_of(self, rows: [List<Text>], codes: [Int], width: Int) -> Bool {
+  codes.size == rows.size and every at in 0..codes.size {
+    @is_code(codes[at], width) and @decoded(codes[at], width) == rows[at]
+  }
+}
+
+pub proof fn codes_are_unique(dataset: Dataset, a: Int, b: Int, width: Int) {
+  require dataset.is_code(a, width), dataset.is_code(b, width)
+  claim (dataset.decoded(a, width) == dataset.decoded(b, width)) == (a == b)
 }

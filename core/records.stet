@@ -82,3 +82,21 @@ fn first_repeat(names: [Text]) -> Text? {
 
   none
 }
+
+// What the claims mean by a place's values: those of each row that has no null there.
+pub spec fn values_at(collections: [Collection], place: Place) -> [List<Text>] {
+  at = collections.find_where(collection => collection.name == place.collection) else return []
+  collections[at].rows.filter_map(row => collections[at].values_in(row, place.fields))
+}
+
+pub spec fn Collection.values_in(self, row: Row, fields: [Text]) -> List<Text>? {
+  match fields {
+    [only] => some([try @cell(row, only)])
+    [first, second] => some([try @cell(row, first), try @cell(row, second)])
+    else => none
+  }
+}
+
+pub spec fn Collection.cell(self, row: Row, field: Text) -> Text? {
+  try row.get(try @fields.find(field))
+}
