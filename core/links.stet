@@ -1,9 +1,9 @@
 // What a link really does in the records: its cardinality and its orphans. These are worked out
 // afresh from the two places, so they don't depend on how the link was found or scored.
 
-import ./dataset { Dataset }
+import ./dataset { Dataset, codes_are_unique }
 import ./percent { Percent }
-import ./records { Place }
+import ./records { Collection, Place, values_at }
 import ./scoring { Evidence }
 import ./sweep { Tally }
 
@@ -40,9 +40,35 @@ Link is Shown {
   }
 }
 
+pub spec fn Link.is_true_of(self, collections: [Collection]) -> Bool {
+  rows = values_at(collections, @source)
+  key = values_at(collections, @target)
+  are_the_orphans(@orphans, rows, key)
+    and @cardinality.is_from_many == repeats_a_value_of(rows, key)
+    and @cardinality.is_to_many == repeats_a_value_of(key, rows)
+}
+
+// Every value is in the key or is listed. What's listed isn't in the key, and is counted right.
+pub spec fn are_the_orphans(orphans: [Orphan], rows: [List<Text>], key: [List<Text>]) -> Bool {
+  (every values in rows {
+    key.has(values) or any orphan in orphans { orphan.values == values }
+  })
+    and every orphan in orphans {
+      not key.has(orphan.values) and orphan.rows == rows.count_of(orphan.values) > 0
+    }
+}
+
+pub spec fn repeats_a_value_of(rows: [List<Text>], others: [List<Text>]) -> Bool {
+  any values in others { rows.count_of(values) > 1 }
+}
+
 pub fn measure(dataset: Dataset, candidate: Candidate) -> Link {
-  field = Tally.of(dataset.codes_at(candidate.source))
-  key = Tally.of(dataset.codes_at(candidate.target))
+  require candidate.source.fields.size == candidate.target.fields.size
+  claim result.source == candidate.source and result.target == candidate.target
+  claim result.is_true_of(dataset.collections)
+
+  field = tally_at(dataset, candidate.source)
+  key = tally_at(dataset, candidate.target)
   width = candidate.source.fields.size
   orphans = sweep.missing_values(field, key).map(entry => {
     Orphan { values: dataset.values_of(entry.code, width), rows: entry.rows }
@@ -58,7 +84,45 @@ pub fn measure(dataset: Dataset, candidate: Candidate) -> Link {
   }
 }
 
+spec fn is_tally_of(dataset: Dataset, tally: Tally, rows: [List<Text>], width: Int) -> Bool {
+  (every entry in tally.entries {
+    dataset.is_code(entry.code, width)
+      and entry.rows == rows.count_of(dataset.decoded(entry.code, width)) > 0
+  })
+    and every values in rows {
+      any entry in tally.entries { dataset.decoded(entry.code, width) == values }
+    }
+}
+
+fn tally_at(dataset: Dataset, place: Place) -> Tally {
+  claim is_tally_of(dataset, result, values_at(dataset.collections, place), place.fields.size)
+
+  codes = dataset.codes_at(place)
+  spec rows = values_at(dataset.collections, place)
+  spec width = place.fields.size
+  prove every code in codes {
+    codes.count_of(code) == rows.count_of(dataset.decoded(code, width))
+  } by {
+    counts_agree(dataset, rows, codes, code, width)
+  }
+
+  Tally.of(codes)
+}
+
+proof fn counts_agree(dataset: Dataset, rows: [List<Text>], codes: [Int], code: Int, width: Int) {
+  require dataset.are_codes_of(rows, codes, width), dataset.is_code(code, width)
+  claim codes.count_of(code) == rows.count_of(dataset.decoded(code, width))
+
+  if codes.size > 0 {
+    counts_agree(dataset, rows[..rows.size - 1], codes[..codes.size - 1], code, width)
+    codes_are_unique(dataset, codes[codes.size - 1], code, width)
+  }
+}
+
 fn cardinality_of(field: Tally, key: Tally) -> Cardinality {
+  claim result.is_from_many == any entry in field.entries { entry.rows > 1 and key.has(entry.code) }
+  claim result.is_to_many == any entry in key.entries { entry.rows > 1 and field.has(entry.code) }
+
   matches = sweep.shared_values(field, key)
   is_from_many = matches.any(found => field.entries[found.in_field].rows > 1)
   is_to_many = matches.any(found => key.entries[found.in_key].rows > 1)
