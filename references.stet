@@ -37,6 +37,22 @@ pub type Percent = percent.Percent
 // likeliest first. It fails if a name is repeated, or a row or a key doesn't fit its collection.
 pub fn discover(collections: [Collection], options: Options = Options {}) -> List<Proposal>
     fails Problem {
+  // A link is called exact if and only if the target has the values of every row that has no null.
+  claim if succeeds {
+    every proposal in result {
+      every link in proposal.links + proposal.runners_up {
+        link.is_exact() == links.has_no_orphan(collections, link.source, link.target)
+      }
+    }
+  }
+
+  // Each link's orphans and cardinality are those of the records.
+  claim if succeeds {
+    every proposal in result {
+      every link in proposal.links + proposal.runners_up { link.is_true_of(collections) }
+    }
+  }
+
   dataset = Dataset.of(collections)
   candidates = search.candidates(dataset, options)
   ranking.rank(candidates.map(candidate => links.measure(dataset, candidate)))

@@ -40,6 +40,10 @@ Link is Shown {
   }
 }
 
+pub spec fn has_no_orphan(collections: [Collection], source: Place, target: Place) -> Bool {
+  every values in values_at(collections, source) { values_at(collections, target).has(values) }
+}
+
 pub spec fn Link.is_true_of(self, collections: [Collection]) -> Bool {
   rows = values_at(collections, @source)
   key = values_at(collections, @target)
@@ -66,6 +70,7 @@ pub fn measure(dataset: Dataset, candidate: Candidate) -> Link {
   require candidate.source.fields.size == candidate.target.fields.size
   claim result.source == candidate.source and result.target == candidate.target
   claim result.is_true_of(dataset.collections)
+  claim result.is_exact() == has_no_orphan(dataset.collections, result.source, result.target)
 
   field = tally_at(dataset, candidate.source)
   key = tally_at(dataset, candidate.target)

@@ -9,20 +9,92 @@ pub data Proposal { links: List<Link>, runners_up: List<Link> }
 
 pub fn Proposal.is_ambiguous(self) -> Bool { @links.size > 1 }
 
-pub fn rank(take links: List<Link>) -> List<Proposal> {
-  links.sort_by(link => (-link.score, link.source, link.target))
+pub spec fn Proposal.has(self, link: Link) -> Bool { @links.has(link) or @runners_up.has(link) }
 
+pub spec fn Proposal.shows_the_best_of(self, all: [Link]) -> Bool {
+  not @links.is_empty() and every shown in @links {
+    every link in all {
+      if subject_of(link) == subject_of(shown) {
+        link.score <= shown.score and @links.has(link) == (link.score == shown.score)
+      }
+    }
+  }
+}
+
+pub fn rank(take links: List<Link>) -> List<Proposal> {
+  // No link is made up or lost.
+  claim every proposal in result {
+    every link in proposal.links + proposal.runners_up { (old links).has(link) }
+  }
+
+  claim every link in old links {
+    any proposal in result { proposal.has(link) }
+  }
+
+  // Whatever is shown for a field, no link of that field is better, and any that ties is beside it.
+  claim every proposal in result { proposal.shows_the_best_of(old links) }
+
+  in_order = best_first(links)
+  groups = rivals_in(in_order)
   var proposals = List<Proposal>()
-  for _, rivals in links.group_by(link => subject_of(link)) {
-    top = rivals[0].score
-    proposals.push(Proposal {
-      links: rivals.filter(link => link.score == top),
-      runners_up: rivals.filter(link => link.score != top),
-    })
+  for rivals in groups {
+    invariant every proposal in proposals { proposal.shows_the_best_of(old links) }
+
+    proposal = proposal_of(rivals)
+    prove every shown in proposal.links { rivals.has(shown) }
+    prove every link in old links { in_order.has(link) }
+    prove proposal.shows_the_best_of(old links)
+    proposals.push(proposal)
   }
 
   proposals
 }
 
+fn best_first(take links: List<Link>) -> List<Link> {
+  claim every link in result { (old links).has(link) }
+  claim every link in old links { result.has(link) }
+
+  links.sort_by(link => (-link.score, link.source, link.target))
+  links
+}
+
+// Groups the links by their subject, and keeps their order.
+fn rivals_in(links: [Link]) -> List<List<Link>> {
+  claim every link in links {
+    any rivals in result { rivals.has(link) }
+  }
+
+  claim every rivals in result {
+    every one in rivals {
+      links.has(one)
+        and every other in links { rivals.has(other) == (subject_of(other) == subject_of(one)) }
+    }
+  }
+
+  links.group_by(link => subject_of(link)).values()
+}
+
+fn proposal_of(rivals: [Link]) -> Proposal {
+  claim not result.links.is_empty()
+  claim every link in result.links + result.runners_up { rivals.has(link) }
+  claim every link in rivals { result.has(link) }
+  claim every shown in result.links {
+    every link in rivals {
+      link.score <= shown.score and result.links.has(link) == (link.score == shown.score)
+    }
+  }
+
+  top = rivals.max_by(link => link.score)?.score else panic("a group is never empty")
+  Proposal {
+    links: rivals.filter(link => link.score == top),
+    runners_up: rivals.filter(link => link.score != top),
+  }
+}
+
 // Two fields are the same pair, whichever way around a target's key has them.
-fn subject_of(link: Link) -> Place { Place { ..link.source, fields: link.source.fields.sorted() } }
+fn subject_of(link: Link) -> Place {
+  claim result.collection == link.source.collection
+  claim is_permutation(result.fields, link.source.fields) and result.fields.is_sorted()
+
+  Place { ..link.source, fields: link.source.fields.sorted() }
+}
