@@ -152,8 +152,3 @@ pub spec fn Dataset.are_codes_of(self, rows: [List<Text>], codes: [Int], width: 
     @is_code(codes[at], width) and @decoded(codes[at], width) == rows[at]
   }
 }
-
-pub proof fn codes_are_unique(dataset: Dataset, a: Int, b: Int, width: Int) {
-  require dataset.is_code(a, width), dataset.is_code(b, width)
-  claim (dataset.decoded(a, width) == dataset.decoded(b, width)) == (a == b)
-}

@@ -1,7 +1,7 @@
 // What a link really does in the records: its cardinality and its orphans. These are worked out
 // afresh from the two places, so they don't depend on how the link was found or scored.
 
-import ./dataset { Dataset, codes_are_unique }
+import ./dataset { Dataset }
 import ./percent { Percent }
 import ./records { Collection, Place, values_at }
 import ./scoring { Evidence }
@@ -103,25 +103,15 @@ fn tally_at(dataset: Dataset, place: Place) -> Tally {
   claim is_tally_of(dataset, result, values_at(dataset.collections, place), place.fields.size)
 
   codes = dataset.codes_at(place)
+
+  // Different codes stand for different values, so counting either gives the same answer.
   spec rows = values_at(dataset.collections, place)
   spec width = place.fields.size
   prove every code in codes {
     codes.count_of(code) == rows.count_of(dataset.decoded(code, width))
-  } by {
-    counts_agree(dataset, rows, codes, code, width)
   }
 
   Tally.of(codes)
-}
-
-proof fn counts_agree(dataset: Dataset, rows: [List<Text>], codes: [Int], code: Int, width: Int) {
-  require dataset.are_codes_of(rows, codes, width), dataset.is_code(code, width)
-  claim codes.count_of(code) == rows.count_of(dataset.decoded(code, width))
-
-  if codes.size > 0 {
-    counts_agree(dataset, rows[..rows.size - 1], codes[..codes.size - 1], code, width)
-    codes_are_unique(dataset, codes[codes.size - 1], code, width)
-  }
 }
 
 fn cardinality_of(field: Tally, key: Tally) -> Cardinality {

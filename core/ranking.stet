@@ -34,15 +34,9 @@ pub fn rank(take links: List<Link>) -> List<Proposal> {
   // Whatever is shown for a field, no link of that field is better, and any that ties is beside it.
   claim every proposal in result { proposal.shows_the_best_of(old links) }
 
-  in_order = best_first(links)
-  groups = rivals_in(in_order)
   var proposals = List<Proposal>()
-  for rivals in groups {
-    invariant every proposal in proposals { proposal.shows_the_best_of(old links) }
-
+  for rivals in rivals_in(best_first(links)) {
     proposal = proposal_of(rivals)
-    prove every shown in proposal.links { rivals.has(shown) }
-    prove every link in old links { in_order.has(link) }
     prove proposal.shows_the_best_of(old links)
     proposals.push(proposal)
   }

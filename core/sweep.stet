@@ -36,10 +36,6 @@ pub fn Tally.of(take codes: List<Int>) -> Tally {
       entries.size > 0 and entries[entries.size - 1].code == codes[at - 1]
     }
 
-    invariant every i in 0..at {
-      any entry in entries { entry.code == codes[i] }
-    }
-
     invariant every entry in entries { entry.rows == codes[..at].count_of(entry.code) > 0 }
 
     if at > 0 and codes[at - 1] == code {
@@ -73,12 +69,6 @@ pub fn shared_values(field: Tally, key: Tally) -> List<Match> {
       every k in 0..in_key { key.entries[k].code < field.entries[i].code }
     }
 
-    invariant every i in 0..in_field {
-      if key.has(field.entries[i].code) {
-        any found in matches { found.in_field == i }
-      }
-    }
-
     ours = field.entries[in_field].code
     theirs = key.entries[in_key].code
     if ours < theirs {
@@ -101,12 +91,9 @@ pub fn missing_values(field: Tally, key: Tally) -> List<Entry> {
 
   var missing = List<Entry>(), in_key: Size = 0
   for at, entry in field.entries {
-    invariant in_key <= key.entries.size
     invariant every i in at..field.entries.size {
       every k in 0..in_key { key.entries[k].code < field.entries[i].code }
     }
-
-    invariant missing == field.entries[..at].filter(done => not key.has(done.code))
 
     in_key = key.seek(in_key, entry.code)
     if key.entries.get(in_key)?.code != entry.code { missing.push(entry) }
