@@ -78,6 +78,11 @@ pub fn Name.similarity_to(self, key: Name) -> Percent {
   names_own_kind = is_about_own and @field_stems.last() == @collection_stems.last()
   if names_own_kind and (@is_key or not @is_reference) { return like_key }
 
+  // In another collection, line_no does point at the order_lines that's numbered by it.
+  if @field_stems == key.field_stems and @field_stems.last() == key.collection_stems.last() {
+    return 100
+  }
+
   similarity = max(like_collection, like_key)
   if @is_reference { max(similarity, 30 + similarity / 2) } else { similarity }
 }

@@ -34,6 +34,7 @@ test similarity {
   "orders.country", "countries.code"             => 100
   "orders.customer_email", "customers.email"     => 100
   "returns.orderitemid", "order_items.id"        => 100
+  "returns.line_no", "order_lines.line_no"       => 100
   "orders.courseid", "courses.id"                => 100
 
   // It names part of it, a role, or just the key.
