@@ -1,0 +1,4 @@
+site,pallets
+hull,800
+leeds,1500
+york,650
