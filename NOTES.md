@@ -14,3 +14,16 @@
 5. A link's cardinality is what my records really have.
 6. A flag or a simple counter isn't proposed just because its small numbers are also in a key.
 7. The order of my collections, fields and rows doesn't change what's proposed.
+
+## Other rules
+- "Equally well" means the same whole-number score. A target that's one point behind is a runner-up.
+- Proposals with equal scores, and tied targets, are in the order of their names.
+- A link needs at least one value in common, whatever the options say.
+- A collection may refer to itself, but a key isn't linked to itself.
+- A key that's given twice, even with its fields swapped, counts once, in the order it was first given.
+- A two-field key is only a target as a pair. To have one of its fields tried alone, give that as a key too.
+- If two keys fit each other, the direction that scores less has its score halved, and is marked `is_backward`. If they score the same, both stand.
+- In a pair, the weaker field makes up three quarters of the score.
+- Digits and punctuation in a name only separate its words, so `level1` and `level2` are equally like `level_id`.
+- Orphans are listed with whole numbers first, by value, and then other texts by their bytes.
+- An empty text in a row that the caller builds is a value. Only `none` is null.
