@@ -51,6 +51,7 @@ pub fn Tally.of(take codes: List<Int>) -> Tally {
 // Returns the values that are in both, in order. Each side leaps over what the other lacks, so a
 // small field costs little against a large key, and a large field against a small key.
 pub fn shared_values(field: Tally, key: Tally) -> List<Match> {
+  claim terminates
   claim every found in result {
     found.in_field < field.entries.size
       and found.in_key < key.entries.size
@@ -65,6 +66,7 @@ pub fn shared_values(field: Tally, key: Tally) -> List<Match> {
 
   var matches = List<Match>(), in_field: Size = 0, in_key: Size = 0
   while in_field < field.entries.size and in_key < key.entries.size {
+    decreases field.entries.size - in_field + key.entries.size - in_key
     invariant every i in in_field..field.entries.size {
       every k in 0..in_key { key.entries[k].code < field.entries[i].code }
     }
