@@ -1,10 +1,7 @@
 # Notes
 
 ## Open questions
-- **What is "coverage"?** It can mean how much of a field is found in the key, or how much of the key the field uses. Both count toward the score. The first is called `containment`, and the second `coverage`.
-- **Is a pair with one null an orphan?** As in SQL, it isn't: the row refers to nothing, and is left out.
-- **What if a declared key repeats a value?** Exports are often untidy, so it's accepted, and the link's cardinality ends in "to many".
-- **What about a key of three or more fields?** The spec stops at two, so it's refused, rather than silently passed over.
+None.
 
 ## Rules that must always hold
 1. A link that's called exact has no orphaned value, apart from nulls.
@@ -16,6 +13,8 @@
 7. The order of my collections, fields and rows doesn't change what's proposed.
 
 ## Other rules
+- Both meanings of the spec's "coverage" count toward the score: how much of a field is in the key (`containment`), and how much of the key the field uses (`coverage`).
+- A key of three or more fields is refused.
 - "Equally well" means the same whole-number score. A target that's one point behind is a runner-up.
 - Proposals with equal scores, and tied targets, are in the order of their names.
 - A link needs at least one value in common, whatever the options say.
