@@ -1,0 +1,62 @@
+// When a name may turn a flag, a counter or a row number into a link, and when it may not.
+
+import references { Collection, Link, Options }
+
+data Column { name: Text, cells: List<Int?> }
+
+// Rows are numbered from 1.
+fn column(name: Str, rows: Size, cell: fn(Int) -> Int?) -> Column {
+  Column { name, cells: List.filled_by(rows, at => cell(at + 1)) }
+}
+
+fn boss(row: Int) -> Int? {
+  if row == 1 { none } else { (row + 8) / 10 }
+}
+
+// The first column is the key.
+fn keyed(name: Str, columns: [Column]) -> Collection {
+  rows = List.filled_by(columns[0].cells.size, at => {
+    columns.map(each => each.cells[at].map(number => "{number}"))
+  })
+
+  Collection { name, fields: columns.map(each => each.name), rows, keys: [[columns[0].name]] }
+}
+
+fn numbered(name: Str, key: Str, rows: Size, others: List<Column> = []) -> Collection {
+  keyed(name, [column(key, rows, i => i)] + others)
+}
+
+fn all_links(collections: [Collection], options: Options = Options {}) -> List<Link> {
+  references.discover(collections, options).flat_map(each => each.links + each.runners_up)
+}
+
+fn shown(collections: [Collection]) -> List<Text> { all_links(collections).map(link => "{link}") }
+
+test "facts about a record aren't links to its own collection" {
+  facts: List<Column> = [
+    column("manager_flag", 200, i => i % 2),
+    column("manager_rating", 200, i => i % 5 + 1),
+    column("previous_jobs", 200, i => i % 6 + 1),
+    column("next_review_month", 200, i => i % 12 + 1),
+  ]
+
+  expect shown([numbered("staff", "id", 200, facts + [column("manager_id", 200, boss)])])
+    == ["staff.manager_id -> staff.id: score 82, many to one, exact"]
+}
+
+test "a flag isn't a link to its own collection, though both its values are ids" {
+  staff = keyed("staff", [column("id", 200, i => i - 1), column("manager_flag", 200, i => i % 2)])
+  expect shown([staff]) == []
+}
+
+test "a name that ends in a word such as manager is a link to its own collection" {
+  names: List<Text> = ["line_manager", "manager", "parent_employee_id", "supervisor_no"]
+  expect shown([numbered("employees", "id", 200, names.map(name => column(name, 200, boss)))])
+    == names.map(name => "employees.{name} -> employees.id: score 82, many to one, exact")
+}
+
+test "a manager from another collection is linked only to that one" {
+  store = numbered("store", "store_id", 2, [column("manager_staff_id", 2, i => i)])
+  expect shown([store, numbered("staff", "staff_id", 2)])
+    == ["store.manager_staff_id -> staff.staff_id: score 57, one to one, exact"]
+}
