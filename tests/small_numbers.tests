@@ -1,5 +1,6 @@
 // When a name may turn a flag, a counter or a row number into a link, and when it may not.
 
+import random
 import references { Collection, Link, Options }
 
 data Column { name: Text, cells: List<Int?> }
@@ -59,4 +60,46 @@ test "a manager from another collection is linked only to that one" {
   store = numbered("store", "store_id", 2, [column("manager_staff_id", 2, i => i)])
   expect shown([store, numbered("staff", "staff_id", 2)])
     == ["store.manager_staff_id -> staff.staff_id: score 57, one to one, exact"]
+}
+
+fn one_of(edit rng: random.Rng, choices: [Text]) -> Text { choices[rng.below(choices.size)] }
+
+fn up_to_two_of(edit rng: random.Rng, choices: [Text]) -> List<Text> {
+  List.filled_by(rng.below(3), _ => one_of(edit rng, choices))
+}
+
+const hierarchy_words: List<Text> = ["manager", "supervisor", "parent", "previous", "next"]
+const ordinary_words: List<Text> = ["rating", "flag", "jobs", "month", "store", "line", "x"]
+
+// Words such as id, and those of the collection and the key in `own_links`.
+const words_left_aside: List<Text> = ["id", "ref", "no", "code", "employee", "master", "badges"]
+
+// Every link from a field of small numbers to its own collection, however little it scores.
+fn own_links(words: [Text], distinct_values: Int) -> List<Link> {
+  field = column(words.join("_"), 60, i => i % distinct_values + 1)
+  all_links([numbered("EmployeesMaster", "badge_no", 60, [field])], Options { min_score: 0 })
+}
+
+test "a word such as manager is an ordinary word unless it ends the name" (seed: u32) {
+  var rng = random.new(seed)
+  before = up_to_two_of(edit rng, ordinary_words + words_left_aside)
+  word = one_of(edit rng, hierarchy_words)
+  after = up_to_two_of(edit rng, ordinary_words + words_left_aside)
+    + [one_of(edit rng, ordinary_words)]
+    + up_to_two_of(edit rng, words_left_aside)
+
+  distinct_values = 2 + rng.below(30)
+  expect own_links(before + [word] + after, distinct_values)[0].evidence
+    == own_links(before + ["usual"] + after, distinct_values)[0].evidence
+}
+
+test "a word such as manager still ends a name before words that are left aside" (seed: u32) {
+  var rng = random.new(seed)
+  words = up_to_two_of(edit rng, ordinary_words + hierarchy_words)
+    + [one_of(edit rng, hierarchy_words)]
+    + up_to_two_of(edit rng, words_left_aside)
+
+  distinct_values = 2 + rng.below(30)
+  expect own_links(words, distinct_values)[0].evidence
+    == own_links(["manager", "id"], distinct_values)[0].evidence
 }
