@@ -1,7 +1,7 @@
 # Notes
 
 ## Open questions
-None.
+- **Which words of a two-field key are left aside after a word such as manager?** Just those of the field that's being compared. So against (firm, id), `manager_firm` suggests `firm`, and not `id`.
 
 ## Rules that must always hold
 1. A link that's called exact has no orphaned value, apart from nulls.
@@ -11,6 +11,7 @@ None.
 5. A link's cardinality is what my records really have.
 6. A flag or a simple counter isn't proposed just because its small numbers are also in a key.
 7. The order of my collections, fields and rows doesn't change what's proposed.
+8. A flag or a counter isn't linked to its own collection just because its name has a word such as manager before the word that says what it is.
 
 ## Other rules
 - Both meanings of the spec's "coverage" count toward the score: how much of a field is in the key (`containment`), and how much of the key the field uses (`coverage`).

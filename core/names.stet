@@ -17,7 +17,7 @@ const measure_words: List<Text> = [
 
 const counting_prefixes: List<Text> = ["n", "no", "num", "number"]
 
-// These point at another record of the same collection.
+// At the end of a name, these point at another record of the same collection.
 const hierarchy_words: List<Text> = ["parent", "manager", "supervisor", "previous", "next"]
 
 // A field's name, and its collection's, taken apart once for all the comparisons.
@@ -26,26 +26,31 @@ pub type Name {
   field: Text,
   collection_stems: List<Text>,
   field_stems: List<Text>,
+  // Unlike `field_stems`, this has single letters and words such as id.
+  all_field_stems: List<Text>,
+  // What the name goes on to say after a word such as manager, or none if it has no such word.
+  after_hierarchy_word: List<Text>?,
   is_reference: Bool,
   is_measure: Bool,
-  is_hierarchy: Bool,
   is_key: Bool,
 }
 
 // `is_key` says whether the field, by itself, is one of its collection's keys.
 pub fn Name.of(collection: Str, field: Str, is_key: Bool) -> Name {
   words = words_of(field)
+  collection_words = words_of(collection)
   is_reference = words.any(word => reference_words.has(word))
   is_count = words is [first, _, ..] and counting_prefixes.has(first)
 
   Name {
     collection,
     field,
-    collection_stems: stems_of(words_of(collection), table_words),
+    collection_stems: stems_of(collection_words, table_words),
     field_stems: stems_of(words, reference_words + filler_words),
+    all_field_stems: words.map(word => stem_of(word)),
+    after_hierarchy_word: stems_after_hierarchy_word(words, collection_words),
     is_reference,
     is_measure: not is_reference and (is_count or words.any(word => measure_words.has(word))),
-    is_hierarchy: words.any(word => hierarchy_words.has(word)),
     is_key,
   }
 }
@@ -66,7 +71,7 @@ pub fn Name.similarity_to(self, key: Name) -> Percent {
   // order_lines.line_no and order_lines.order_id don't point at another order line.
   is_about_own = @field_stems.all(stem => @collection_stems.has(stem))
   if is_same_collection and is_about_own { return 0 }
-  if is_same_collection and @is_hierarchy { return 90 }
+  if is_same_collection and @ends_in_hierarchy_word(key) { return 90 }
 
   var full_name = copy key.collection_stems
   for stem in key.field_stems { full_name.push_unique(stem) }
@@ -85,6 +90,18 @@ pub fn Name.similarity_to(self, key: Name) -> Percent {
 
   similarity = max(like_collection, like_key)
   if @is_reference { max(similarity, 30 + similarity / 2) } else { similarity }
+}
+
+// parent_employee_id and manager_email say which record, but manager_rating is a fact about one.
+fn Name.ends_in_hierarchy_word(self, key: Name) -> Bool {
+  @after_hierarchy_word is some(stems) and stems.all(stem => key.all_field_stems.has(stem))
+}
+
+// Leaves aside words such as id and no, and those of the collection's name.
+fn stems_after_hierarchy_word(words: [Text], collection_words: [Text]) -> List<Text>? {
+  at = try words.find_last_where(word => hierarchy_words.has(word))
+  left_aside = (reference_words + filler_words + collection_words).map(word => stem_of(word))
+  words[at + 1..].map(word => stem_of(word)).filter(stem => not left_aside.has(stem))
 }
 
 // Returns the share of the words, in this field's name and in `theirs`, that the other has too.

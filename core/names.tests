@@ -39,6 +39,9 @@ test similarity {
 
   // It names part of it, a role, or just the key.
   "staff.manager_id", "staff.id"                 => 90
+  "staff.manager_email", "staff.email"           => 90
+  "staff.s_manager_s_no", "staff.s_no"           => 90
+  "managers.line_manager", "managers.id"         => 90
   "staff.dept_id", "departments.id"              => 75
   "orders.sku", "products.sku"                   => 70
   "orders.o_custkey", "clients.c_custkey"        => 70
@@ -54,6 +57,7 @@ test similarity {
 
   // It's about something else.
   "orders.customer_age", "customers.id"          => 22
+  "staff.manager_email", "staff.id"              => 0
   "orders.age", "agents.id"                      => 0
   "orders.id", "customers.id"                    => 0
   "users.order_count", "orders.id"               => 0
