@@ -103,3 +103,25 @@ test "a word such as manager still ends a name before words that are left aside"
   expect own_links(words, distinct_values)[0].evidence
     == own_links(["manager", "id"], distinct_values)[0].evidence
 }
+
+test "unrelated collections aren't linked by their row numbers" {
+  collections = [
+    numbered("wards", "row_id", 40),
+    numbered("patients", "row_id", 100),
+    numbered("drugs", "row_id", 300),
+    numbered("invoices", "seq", 100),
+  ]
+
+  expect shown(collections) == []
+}
+
+test "a counting key that names another collection is linked to it" {
+  expect shown([numbered("users", "user_id", 100), numbered("profiles", "user_id", 80)])
+    == ["profiles.user_id -> users.user_id: score 93, one to one, exact"]
+}
+
+test "a field that isn't a key is still linked by sharing a key's name" {
+  visits = numbered("visits", "row_id", 300, [column("subject_id", 300, i => i % 60 + 1)])
+  expect shown([numbered("patients", "subject_id", 100), visits])
+    == ["visits.subject_id -> patients.subject_id: score 71, many to one, exact"]
+}
