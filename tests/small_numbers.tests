@@ -125,3 +125,52 @@ test "a field that isn't a key is still linked by sharing a key's name" {
   expect shown([numbered("patients", "subject_id", 100), visits])
     == ["visits.subject_id -> patients.subject_id: score 71, many to one, exact"]
 }
+
+// A star stands for what a collection holds, such as ward.
+const collection_styles: List<Text> = ["*s", "tbl_*", "clinic_*s", "*_records", "*_lines"]
+
+const key_styles: List<Text> = [
+  "id", "row_id", "RowID", "seq", "seq_key", "num_row", "rec_id", "line_no", "line_seq", "*_id",
+  "*_row_id", "clinic_row_id", "clinic_*_id",
+]
+
+// Two row numbers are a flag. An untidy export has lost some rows, or repeats one.
+fn row_numbers(edit rng: random.Rng) -> List<Int?> {
+  first = rng.below(2)
+  count = [2, 12, 100, 100, 100, 150][rng.below(6)]
+  var numbers = List.filled_by(count, at => first + at)
+  if rng.below(2) == 0 {
+    rng.shuffle(edit numbers)
+    numbers.truncate(count - count / 3)
+  }
+
+  if rng.below(4) == 0 { numbers.push(numbers[0]) }
+  numbers.map(number => some(number))
+}
+
+test "row numbers link no collections, however an export names and numbers them" (seed: u32) {
+  var rng = random.new(seed)
+  collection_style = one_of(edit rng, collection_styles)
+  shared_key_style = one_of(edit rng, key_styles)
+  collections = ["ward", "patient", "drug", "invoice"].map(kind => {
+    key_style = if rng.below(4) == 0 { one_of(edit rng, key_styles) } else { shared_key_style }
+    key = Column { name: key_style.replace("*", kind), cells: row_numbers(edit rng) }
+    keyed(collection_style.replace("*", kind), [key])
+  })
+
+  expect shown(collections) == []
+}
+
+test "a counting key is linked to the collection that it names, and to no other" (seed: u32) {
+  var rng = random.new(seed)
+  cells = row_numbers(edit rng)
+  key = Column { name: one_of(edit rng, ["id", "row_id", "seq"]), cells }
+  name = one_of(edit rng, ["ward", "wardid", "wrd_id", "home_ward_id", "ward_{key.name}"])
+  collections = [
+    keyed("beds", [Column { name, cells }]),
+    keyed("wards", [key]),
+    keyed("drugs", [key]),
+  ]
+  expect all_links(collections).map(link => "{link.source} -> {link.target}")
+    == ["beds.{name} -> wards.{key.name}"]
+}
