@@ -32,7 +32,7 @@ pub type Name {
   after_hierarchy_word: List<Text>?,
   is_reference: Bool,
   is_measure: Bool,
-  is_key: Bool,
+  pub readonly is_key: Bool,
 }
 
 // `is_key` says whether the field, by itself, is one of its collection's keys.
@@ -69,19 +69,15 @@ pub fn Name.similarity_to(self, key: Name) -> Percent {
   }
 
   // order_lines.line_no and order_lines.order_id don't point at another order line.
-  is_about_own = @field_stems.all(stem => @collection_stems.has(stem))
-  if is_same_collection and is_about_own { return 0 }
+  if is_same_collection and @is_about_own() { return 0 }
   if is_same_collection and @ends_in_hierarchy_word(key) { return 90 }
 
-  var full_name = copy key.collection_stems
-  for stem in key.field_stems { full_name.push_unique(stem) }
-  like_collection = max(@overlap(key.collection_stems), @overlap(full_name))
+  like_collection = @overlap_with_collection_of(key)
   if like_collection == 100 { return 100 }
 
   // Nor does line_no point at product_lines, since it's this record's own number. But a field that
   // joins two collections is named in the same way, as user_groups.group_id is.
-  names_own_kind = is_about_own and @field_stems.last() == @collection_stems.last()
-  if names_own_kind and (@is_key or not @is_reference) { return like_key }
+  if @names_own_kind() and (@is_key or not @is_reference) { return like_key }
 
   // In another collection, line_no does point at the order_lines that's numbered by it.
   if @field_stems == key.field_stems and @field_stems.last() == key.collection_stems.last() {
@@ -90,6 +86,37 @@ pub fn Name.similarity_to(self, key: Name) -> Percent {
 
   similarity = max(like_collection, like_key)
   if @is_reference { max(similarity, 30 + similarity / 2) } else { similarity }
+}
+
+// Returns true if the name says which collection it refers to, and doesn't merely resemble the
+// key's name or have a word such as id.
+pub fn Name.suggests_collection_of(self, key: Name) -> Bool {
+  if @collection == key.collection and @ends_in_hierarchy_word(key) { return true }
+
+  // A collection such as table or data_2 has no word for what it holds, so it has to be spelled
+  // out.
+  kind = key.collection_stems.last() else return @spells([stem_of(unicode.lower(key.collection))])
+  if @overlap_with_collection_of(key) == 100 { return true }
+
+  // In order_lines, the word line is likelier to mean the record itself than one of invoice_lines.
+  if @collection_stems.last() == kind { return key.collection_stems.all(stem => @mentions(stem)) }
+
+  @mentions(kind) and not @names_own_kind()
+}
+
+fn Name.mentions(self, stem: Str) -> Bool { @field_stems.any(our => @likeness(our, stem) > 0) }
+
+fn Name.is_about_own(self) -> Bool { @field_stems.all(stem => @collection_stems.has(stem)) }
+
+fn Name.names_own_kind(self) -> Bool {
+  @is_about_own() and @field_stems.last() == @collection_stems.last()
+}
+
+// Compares the name with the collection's, both alone and with the key's, as in customer_email.
+fn Name.overlap_with_collection_of(self, key: Name) -> Percent {
+  var full_name = copy key.collection_stems
+  for stem in key.field_stems { full_name.push_unique(stem) }
+  max(@overlap(key.collection_stems), @overlap(full_name))
 }
 
 // parent_employee_id and manager_email say which record, but manager_rating is a fact about one.
@@ -116,8 +143,7 @@ fn Name.overlap(self, theirs: [Text]) -> Percent {
 
   // The last word says what a thing is: customer_age isn't a customer, nor order_items orders.
   // With a word such as id, the field's may come anywhere, as in user_id_from.
-  is_same_kind = @likeness(our_last, their_last) > 0
-    or (@is_reference and @field_stems.any(our => @likeness(our, their_last) > 0))
+  is_same_kind = @likeness(our_last, their_last) > 0 or (@is_reference and @mentions(their_last))
 
   if is_same_kind { overlap } else { overlap / 3 }
 }

@@ -68,6 +68,27 @@ test similarity {
   "order_lines.line_no", "product_lines.id"      => 0
 }
 
+fn suggests(field: Str, key: Str) -> Bool { name_of(field).suggests_collection_of(name_of(key)) }
+
+test suggests {
+  "profiles.user_id*", "users.user_id"              => true
+  "user_profiles.user_id*", "auth_users.id"         => true
+  "salaries.emp_id*", "employees.emp_id"            => true
+  "old_orders.original_order_id*", "orders.id"      => true
+  "steps.next_id*", "steps.id"                      => true
+  "layouts.table_id*", "table.table_id"             => true
+
+  "wards.row_id*", "patients.row_id"                => false
+  "wards.row_id*", "wards.id"                       => false
+  "steps.next_id*", "tasks.id"                      => false
+  "table1.row_id*", "table2.row_id"                 => false
+  "users.user_id*", "user_profiles.user_id"         => false
+  "user_profiles.user_id*", "user_settings.user_id" => false
+  "order_items.order_item_id*", "orders.order_id"   => false
+  "ward_records.rec_id*", "invoice_records.row_id"  => false
+  "order_lines.line_seq*", "invoice_lines.line_seq" => false
+}
+
 test "any two names can be compared" (field: Text, key: Text) {
   expect 0 <= similarity(field, key) <= 100
 }

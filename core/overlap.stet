@@ -90,6 +90,18 @@ pub fn shape_of(dataset: Dataset, field: Tally, matches: [Match], overlap: Overl
   if is_run and (count <= longest_small_run or not is_whole_key) { :counter } else { :ordinary }
 }
 
+// Returns true if a key's values look like row numbers. They may have gaps where rows were deleted,
+// and a few repeats, either of which can make the values that it shares with another look ordinary.
+pub fn counts_rows(dataset: Dataset, key: Tally) -> Bool {
+  if key.entries.is_empty() { return false }
+
+  // Numbers sort first, so if the last value is one, they all are.
+  lowest = dataset.text_of(key.entries[0].code).to_int() else return false
+  highest = dataset.text_of(key.entries[key.entries.size - 1].code).to_int() else return false
+  span = i128(highest) - lowest + 1
+  span <= 2 * key.entries.size and key.entries.size >= key.rows * nearly_all / 100
+}
+
 fn is_flag(text: Str) -> Bool { text.size == 1 or flag_words.has(text.lower_ascii()) }
 
 fn matched_text(dataset: Dataset, field: Tally, found: Match) -> Str {

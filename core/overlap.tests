@@ -51,6 +51,22 @@ test "ratings, ages and a collection's own ids are counters" {
   expect shape(twice(["001", "002", "003"]), ["001", "002", "003", "004"]) == :counter
 }
 
+fn are_row_numbers(values: [Text]) -> Bool {
+  collections = [collection("a", "id", values)]
+  dataset = Dataset.of(collections)
+  counts_rows(dataset, Tally.of(dataset.codes_at(place("a", "id"))))
+}
+
+test "row numbers fill half their range, and at most a tenth of them are repeats" {
+  expect are_row_numbers(numbers(1, 49) + ["100"])
+  expect not are_row_numbers(numbers(1, 49) + ["101"])
+  expect are_row_numbers(numbers(1, 90) + numbers(1, 10))
+  expect not are_row_numbers(numbers(1, 89) + numbers(1, 11))
+  expect not are_row_numbers([])
+  expect not are_row_numbers(["1", "a", "b"])
+  expect not are_row_numbers(["{Int.min_value()}", "{Int.max_value()}"])
+}
+
 test "numbers that are scattered, or that use all of a long key, are ordinary" {
   expect shape(twice(numbers(1, 100, step: 3)), numbers(1, 100)) == :ordinary
   expect shape(twice(numbers(1, 100)), numbers(1, 100)) == :ordinary

@@ -5,7 +5,7 @@ part pairs
 import ./dataset { Dataset }
 import ./links { Candidate }
 import ./names { Name }
-import ./overlap { Overlap, longest_small_run, nearly_all, shape_of }
+import ./overlap { Overlap, counts_rows, longest_small_run, nearly_all, shape_of }
 import ./percent { Percent }
 import ./records { Collection, Place }
 import ./scoring { Clue, Evidence, Shape, default_min_score }
@@ -97,7 +97,20 @@ fn compare(dataset: Dataset, field: Field, key: Field) -> Comparison? {
 
   overlap = Overlap.of(field.tally, key.tally, matches)
   shape = shape_of(dataset, field.tally, matches, overlap)
-  Comparison { overlap, clue: Clue { name_similarity: field.name.similarity_to(key.name), shape } }
+  Comparison { overlap, clue: clue_of(dataset, field, key, shape) }
+}
+
+// Any two collections' row numbers fit each other, and are often named alike. So a key that counts
+// gets no help from its name, unless that suggests the target's collection.
+fn clue_of(dataset: Dataset, field: Field, key: Field, shape: Shape) -> Clue {
+  is_counting_key =
+    field.name.is_key and (shape is :flag | :counter or counts_rows(dataset, field.tally))
+
+  if is_counting_key and not field.name.suggests_collection_of(key.name) {
+    return Clue { name_similarity: 0, shape: if shape == :flag { :flag } else { :counter } }
+  }
+
+  Clue { name_similarity: field.name.similarity_to(key.name), shape }
 }
 
 // Returns the evidence for a candidate, if it's enough.

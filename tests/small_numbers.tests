@@ -126,6 +126,41 @@ test "a field that isn't a key is still linked by sharing a key's name" {
     == ["visits.subject_id -> patients.subject_id: score 71, many to one, exact"]
 }
 
+test "row numbers link nothing though some rows were deleted, or one is repeated" {
+  wards = keyed("wards", [column("row_id", 100, i => 3 * i / 2)])
+  drugs = keyed("drugs", [column("row_id", 100, i => 10 * i / 7)])
+  expect shown([wards, drugs]) == []
+
+  patients = keyed("patients", [column("row_id", 101, i => min(i, 100))])
+  expect shown([patients, numbered("invoices", "row_id", 100)]) == []
+}
+
+test "counting keys that only share a name are linked once min_score is lowered" {
+  collections = [numbered("patients", "subject_id", 100), numbered("consents", "subject_id", 80)]
+  expect shown(collections) == []
+  expect all_links(collections, Options { min_score: 25 }).map(link => "{link}") == [
+    "consents.subject_id -> patients.subject_id: score 25, one to one, exact",
+    "patients.subject_id -> consents.subject_id: score 25, one to one, 20 orphans",
+  ]
+}
+
+test "a key that doesn't count is still helped by sharing a name" {
+  patients = keyed("patients", [column("subject_id", 100, i => 70 * i)])
+  consents = keyed("consents", [column("subject_id", 80, i => 70 * i)])
+  expect shown([patients, consents])
+    == ["consents.subject_id -> patients.subject_id: score 95, one to one, exact"]
+}
+
+test "row numbers get no help from a shared name as half of a pair either" {
+  site = column("site", 100, _ => 4000)
+  patients = Collection {
+    ..numbered("patients", "row_id", 100, [site]),
+    keys: [["row_id"], ["site", "row_id"]],
+  }
+
+  expect shown([patients, numbered("wards", "row_id", 100, [site])]) == []
+}
+
 // A star stands for what a collection holds, such as ward.
 const collection_styles: List<Text> = ["*s", "tbl_*", "clinic_*s", "*_records", "*_lines"]
 
