@@ -30,8 +30,9 @@ pub data Evidence {
 } where 1 <= clues.size <= 2
 
 pub fn Evidence.score(self) -> Percent {
-  // Small numbers aren't proposed just for being in a key, however well they fill it.
-  claim if every clue in @clues { clue.name_similarity == 0 and clue.shape is :flag | :counter } {
+  // Small numbers aren't proposed just for being in a key, however well they fill it, and whatever
+  // field they're paired with.
+  claim if any clue in @clues { clue.name_similarity == 0 and clue.shape is :flag | :counter } {
     result < default_min_score
   }
 

@@ -161,6 +161,16 @@ test "row numbers get no help from a shared name as half of a pair either" {
   expect shown([patients, numbered("wards", "row_id", 100, [site])]) == []
 }
 
+test "row numbers aren't half of a link just because they avoid a key's gaps" {
+  tenants = column("tenant_id", 120, i => if i <= 100 { 1 } else { 2 })
+  var patients = keyed("patients", [tenants, column("row_id", 120, i => (i - 1) % 100 + 1)])
+  patients.keys = [["tenant_id", "row_id"]]
+  if each(false, true) { patients.keys[0].reverse() }
+
+  wards = numbered("wards", each("id", "row_id", "seq"), 100, [column("tenant_id", 100, _ => 1)])
+  expect shown([patients, wards]).filter(link => link.starts_with("wards.")) == []
+}
+
 // A star stands for what a collection holds, such as ward.
 const collection_styles: List<Text> = ["*s", "tbl_*", "clinic_*s", "*_records", "*_lines"]
 
