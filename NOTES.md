@@ -4,7 +4,8 @@
 - **Which words of a two-field key are left aside after a word such as manager?** Just those of the field that's being compared. So against (firm, id), `manager_firm` suggests `firm`, and not `id`.
 - **Does part of a collection's name suggest it, for a counting key?** Only its last word does, which says what it holds. So `user_id` suggests auth_users, and not user_settings. If both collections end in the same word, as order_lines and invoice_lines do, it takes the whole name. And a key that's named for its own collection, as order_items.order_item_id is, doesn't suggest orders.
 - **Are row numbers still a counter if they have gaps or repeats?** Yes, if they fill at least half their range, and no more than about a tenth are repeats. Against a collection that their name doesn't suggest, they're then scored as a counter, whatever the shared values look like.
-- **Can row numbers be half of a two-field link?** Their name helps no more than it would alone. But a pair whose values avoid all the gaps of a two-field key is still proposed on that evidence, as documents.(id, current_version) is for versions.(document_id, version).
+- **Does rule 9 cover half of a two-field link?** Yes, so documents.(id, current_version) isn't proposed for versions.(document_id, version) by default.
+- **Does it cover row numbers that aren't a key by themselves?** No. The `row_id` of a key (tenant_id, row_id) is judged like any other field, and may be proposed.
 
 ## Rules that must always hold
 1. A link that's called exact has no orphaned value, apart from nulls.

@@ -93,8 +93,7 @@ pub fn Name.similarity_to(self, key: Name) -> Percent {
 pub fn Name.suggests_collection_of(self, key: Name) -> Bool {
   if @collection == key.collection and @ends_in_hierarchy_word(key) { return true }
 
-  // A collection such as table or data_2 has no word for what it holds, so it has to be spelled
-  // out.
+  // A collection such as table or data_2 has no word for what it holds, so it takes its full name.
   kind = key.collection_stems.last() else return @spells([stem_of(unicode.lower(key.collection))])
   if @overlap_with_collection_of(key) == 100 { return true }
 

@@ -68,6 +68,9 @@ fn PairKey.clues(self, first: Half, second: Half, overlap: Overlap) -> List<Clue
   is_own_key = first.field.partners.has(second.field.place.fields[0])
   avoids_gaps = @is_ragged and overlap.value_share == 100 and overlap.found > longest_small_run
   [first.comparison, second.comparison].map(alone => {
+    // Row numbers avoid a key's gaps with no luck, if the field beside them seldom changes.
+    if alone.is_row_number { return alone.clue }
+
     is_whole = alone.overlap.coverage >= nearly_all
     Clue { ..alone.clue, shape: shape_in_pair(alone.clue.shape, is_own_key, avoids_gaps, is_whole) }
   })

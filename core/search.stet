@@ -21,8 +21,9 @@ pub data Options {
 // `partners` are the fields that this one makes a key with.
 data Field { place: Place, name: Name, tally: Tally, partners: List<Text> }
 
-// How one field compares with one field of a key.
-data Comparison { overlap: Overlap, clue: Clue }
+// How one field compares with one field of a key. `is_row_number` says that the field is a key
+// itself, that it's a flag or a counter, and that its name doesn't suggest the other's collection.
+data Comparison { overlap: Overlap, clue: Clue, is_row_number: Bool }
 
 pub fn candidates(dataset: Dataset, options: Options) -> List<Candidate> {
   tables = dataset.collections.map(collection => fields_of(dataset, collection))
@@ -97,20 +98,18 @@ fn compare(dataset: Dataset, field: Field, key: Field) -> Comparison? {
 
   overlap = Overlap.of(field.tally, key.tally, matches)
   shape = shape_of(dataset, field.tally, matches, overlap)
-  Comparison { overlap, clue: clue_of(dataset, field, key, shape) }
-}
-
-// Any two collections' row numbers fit each other, and are often named alike. So a key that counts
-// gets no help from its name, unless that suggests the target's collection.
-fn clue_of(dataset: Dataset, field: Field, key: Field, shape: Shape) -> Clue {
   is_counting_key =
     field.name.is_key and (shape is :flag | :counter or counts_rows(dataset, field.tally))
 
-  if is_counting_key and not field.name.suggests_collection_of(key.name) {
-    return Clue { name_similarity: 0, shape: if shape == :flag { :flag } else { :counter } }
+  // Any two collections' row numbers fit each other, and they're often named alike too.
+  is_row_number = is_counting_key and not field.name.suggests_collection_of(key.name)
+  clue = if is_row_number {
+    Clue { name_similarity: 0, shape: if shape == :flag { :flag } else { :counter } }
+  } else {
+    Clue { name_similarity: field.name.similarity_to(key.name), shape }
   }
 
-  Clue { name_similarity: field.name.similarity_to(key.name), shape }
+  Comparison { overlap, clue, is_row_number }
 }
 
 // Returns the evidence for a candidate, if it's enough.
