@@ -1,6 +1,7 @@
 # Notes
 
 ## Open questions
+- **Is a rating still a "simple counter" if some of its numbers are missing?** Yes, if those that it shares with the key lie within a range of 31, it fills at least half of that range, and its name gives no hint. So a real link to most of a few small ids is missed without a hint, as a link to all of them already was.
 - **Which words of a two-field key are left aside after a word such as manager?** Just those of the field that's being compared. So against (firm, id), `manager_firm` suggests `firm`, and not `id`.
 - **Does part of a collection's name suggest it, for a counting key?** Only its last word does, which says what it holds. So `user_id` suggests auth_users, and not user_settings. If both collections end in the same word, as order_lines and invoice_lines do, it takes the whole name. And a key that's named for its own collection, as order_items.order_item_id is, doesn't suggest orders.
 - **Are row numbers still a counter if they have gaps or repeats?** Yes, if they fill at least half their range, and no more than about a tenth are repeats. Against a collection that their name doesn't suggest, they're then scored as a counter, whatever the shared values look like.
@@ -20,6 +21,7 @@
 
 ## Other rules
 - Both meanings of the spec's "coverage" count toward the score: how much of a field is in the key (`containment`), and how much of the key the field uses (`coverage`).
+- A name gives a hint if its `name_similarity` is 30 or more, which is what a word such as id earns. `customer_age` has 22.
 - A key of three or more fields is refused.
 - "Equally well" means the same whole-number score. A target that's one point behind is a runner-up.
 - Proposals with equal scores, and tied targets, are in the order of their names.

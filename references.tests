@@ -226,3 +226,11 @@ test "broken CSV is refused, with its line" {
   expect read_csv("a", "x,y\n1,2\n3\n") fails csv.ParseError { line: 3, kind: :wrong_cell_count }
   expect read_csv("a", "x,x\n") fails csv.ParseError { line: 1, kind: :duplicate_column }
 }
+
+test "the README's example gives what it says" {
+  customers = read_csv("customers", "id,name\n1,Ada\n2,Bo\n3,Cy\n", keys: [["id"]])
+  rows: List<Text> = ["1,3,1", "2,1,0", "3,-,1", "4,3,1", "5,7,1"]
+  proposals = discover([customers, collection("orders", "id,customer_id,is_paid", rows, ["id"])])
+  expect proposals.flat_map(proposal => proposal.links).map(link => "{link}")
+    == ["orders.customer_id -> customers.id: score 66, many to one, 1 orphan"]
+}

@@ -90,6 +90,16 @@ pub fn shape_of(dataset: Dataset, field: Tally, matches: [Match], overlap: Overl
   if is_run and (count <= longest_small_run or not is_whole_key) { :counter } else { :ordinary }
 }
 
+// Returns true if the shared values look like ratings or months. They may have gaps, where the key
+// lacks one or no row has it, which can make them look ordinary.
+pub fn is_short_run(dataset: Dataset, field: Tally, matches: [Match]) -> Bool {
+  (first, last) = (matches[0], matches[matches.size - 1])
+  lowest = matched_text(dataset, field, first).to_int() else return false
+  highest = matched_text(dataset, field, last).to_int() else return false
+  span = i128(highest) - lowest + 1
+  span <= longest_small_run and span <= 2 * (last.in_field - first.in_field + 1)
+}
+
 // Returns true if a key's values look like row numbers. They may have gaps where rows were deleted,
 // and a few repeats, either of which can make the values that it shares with another look ordinary.
 pub fn counts_rows(dataset: Dataset, key: Tally) -> Bool {

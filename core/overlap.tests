@@ -51,6 +51,25 @@ test "ratings, ages and a collection's own ids are counters" {
   expect shape(twice(["001", "002", "003"]), ["001", "002", "003", "004"]) == :counter
 }
 
+fn are_ratings(values: [Text], key_values: [Text]) -> Bool {
+  collections = [collection("a", "x", values), collection("b", "id", key_values)]
+  dataset = Dataset.of(collections)
+  field = Tally.of(dataset.codes_at(place("a", "x")))
+  key = Tally.of(dataset.codes_at(place("b", "id")))
+  is_short_run(dataset, field, sweep.shared_values(field, key))
+}
+
+test "a short run fills half its range, however little of it the key has" {
+  expect are_ratings(numbers(1, 31), ["1", "31"])
+  expect not are_ratings(numbers(1, 32), ["1", "32"])
+  expect are_ratings(["1", "2", "6", "99", "n/a"], numbers(1, 9))
+  expect not are_ratings(["1", "2", "7"], numbers(1, 9))
+  expect not are_ratings(["1", "a"], ["1", "a"])
+
+  extremes: List<Text> = ["{Int.min_value()}", "{Int.max_value()}"]
+  expect not are_ratings(extremes, extremes)
+}
+
 fn are_row_numbers(values: [Text]) -> Bool {
   collections = [collection("a", "id", values)]
   dataset = Dataset.of(collections)

@@ -4,6 +4,10 @@ import ./percent { Percent }
 
 pub const default_min_score = 50
 
+// A word such as id earns a name this much. One with less only has a word in common with the
+// target's, as customer_age has, and that's no hint of a link.
+pub const least_hint = 30
+
 // What a field's values look like, which decides how much a match is worth. The columns are the
 // most that its name can earn, what it earns just by fitting, and the most that coverage and spread
 // can add to that.

@@ -5,10 +5,10 @@ part pairs
 import ./dataset { Dataset }
 import ./links { Candidate }
 import ./names { Name }
-import ./overlap { Overlap, counts_rows, longest_small_run, nearly_all, shape_of }
+import ./overlap { Overlap, counts_rows, is_short_run, longest_small_run, nearly_all, shape_of }
 import ./percent { Percent }
 import ./records { Collection, Place }
-import ./scoring { Clue, Evidence, Shape, default_min_score }
+import ./scoring { Clue, Evidence, Shape, default_min_score, least_hint }
 import ./sweep { Tally }
 
 pub data Options {
@@ -103,12 +103,10 @@ fn compare(dataset: Dataset, field: Field, key: Field) -> Comparison? {
 
   // Any two collections' row numbers fit each other, and they're often named alike too.
   is_row_number = is_counting_key and not field.name.suggests_collection_of(key.name)
-  clue = if is_row_number {
-    Clue { name_similarity: 0, shape: if shape == :flag { :flag } else { :counter } }
-  } else {
-    Clue { name_similarity: field.name.similarity_to(key.name), shape }
-  }
-
+  name_similarity: Percent = if is_row_number { 0 } else { field.name.similarity_to(key.name) }
+  is_rating = name_similarity < least_hint and is_short_run(dataset, field.tally, matches)
+  is_counter = (is_row_number or is_rating) and shape != :flag
+  clue = Clue { name_similarity, shape: if is_counter { :counter } else { shape } }
   Comparison { overlap, clue, is_row_number }
 }
 

@@ -2,36 +2,11 @@
 
 import random
 import references { Collection, Link, Options }
-
-data Column { name: Text, cells: List<Int?> }
-
-// Rows are numbered from 1.
-fn column(name: Str, rows: Size, cell: fn(Int) -> Int?) -> Column {
-  Column { name, cells: List.filled_by(rows, at => cell(at + 1)) }
-}
+import ./exports { Column, all_links, column, keyed, numbered, one_of, shown }
 
 fn boss(row: Int) -> Int? {
   if row == 1 { none } else { (row + 8) / 10 }
 }
-
-// The first column is the key.
-fn keyed(name: Str, columns: [Column]) -> Collection {
-  rows = List.filled_by(columns[0].cells.size, at => {
-    columns.map(each => each.cells[at].map(number => "{number}"))
-  })
-
-  Collection { name, fields: columns.map(each => each.name), rows, keys: [[columns[0].name]] }
-}
-
-fn numbered(name: Str, key: Str, rows: Size, others: List<Column> = []) -> Collection {
-  keyed(name, [column(key, rows, i => i)] + others)
-}
-
-fn all_links(collections: [Collection], options: Options = Options {}) -> List<Link> {
-  references.discover(collections, options).flat_map(each => each.links + each.runners_up)
-}
-
-fn shown(collections: [Collection]) -> List<Text> { all_links(collections).map(link => "{link}") }
 
 test "facts about a record aren't links to its own collection" {
   facts: List<Column> = [
@@ -61,8 +36,6 @@ test "a manager from another collection is linked only to that one" {
   expect shown([store, numbered("staff", "staff_id", 2)])
     == ["store.manager_staff_id -> staff.staff_id: score 57, one to one, exact"]
 }
-
-fn one_of(edit rng: random.Rng, choices: [Text]) -> Text { choices[rng.below(choices.size)] }
 
 fn up_to_two_of(edit rng: random.Rng, choices: [Text]) -> List<Text> {
   List.filled_by(rng.below(3), _ => one_of(edit rng, choices))

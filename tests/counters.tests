@@ -1,0 +1,49 @@
+// Flags and counters against keys that happen to hold their numbers.
+
+import random
+import ./exports { Column, all_links, column, keyed, numbered, one_of, shown }
+
+fn listed(name: Str, numbers: [Int]) -> Column { column(name, numbers.size, i => numbers[i - 1]) }
+
+fn reviews(field: Str, ratings: [Int]) -> Column {
+  column(field, 200, i => ratings[i % ratings.size])
+}
+
+test "ratings aren't a link though the key lacks one of them, or nobody gave one" {
+  (ratings, ids): (List<Int>, List<Int>) =
+    each(([1, 2, 3, 4, 5], [1, 2, 4, 5]), ([1, 3, 4, 5], [1, 2, 3, 4, 5]))
+
+  shops = keyed("shops", [listed("id", ids)])
+  expect shown([numbered("reviews", "id", 200, [reviews("rating", ratings)]), shops]) == []
+  expect shown([numbered("reviews", "id", 200, [reviews("shop_id", ratings)]), shops]).size == 1
+}
+
+test "a word such as by is enough for a link to most of a few small ids" {
+  authors = reviews("written_by", [1, 2, 4, 5, 7, 8, 9, 10])
+  expect shown([numbered("reviews", "row", 200, [authors]), numbered("users", "id", 10)])
+    == ["reviews.written_by -> users.id: score 65, many to one, exact"]
+}
+
+// Each number is left out with a chance of one in five, until a third of them have been.
+fn with_gaps(edit rng: random.Rng, first: Int, count: Int) -> List<Int> {
+  var numbers = List<Int>()
+  for at in 0..count {
+    if at - numbers.size >= count / 3 or rng.below(5) > 0 { numbers.push(first + at) }
+  }
+
+  numbers
+}
+
+test "a short counter links to no key, whatever gaps either has" (seed: u32) {
+  var rng = random.new(seed)
+  (first, count) = ([-1, 0, 1, 1, 1, 2000][rng.below(6)], 2 + rng.below(30))
+  var numbers = with_gaps(edit rng, first, count)
+
+  // One number may fill most of the rows, and another may stand for "unknown".
+  if rng.below(3) == 0 { numbers.grow_by(100, numbers[0]) }
+  if rng.below(3) == 0 { numbers.push(9999) }
+
+  field = reviews(one_of(edit rng, ["rating", "month", "shop_rating", "shop_count"]), numbers)
+  ids = with_gaps(edit rng, first, count + rng.below(3))
+  expect shown([numbered("reviews", "id", 200, [field]), keyed("shops", [listed("id", ids)])]) == []
+}
