@@ -36,7 +36,9 @@ pub data Evidence {
 pub fn Evidence.score(self) -> Percent {
   // Small numbers aren't proposed just for being in a key, however well they fill it, and whatever
   // field they're paired with.
-  claim if any clue in @clues { clue.name_similarity == 0 and clue.shape is :flag | :counter } {
+  claim if any clue in @clues {
+    clue.name_similarity < least_hint and clue.shape is :flag | :counter
+  } {
     result < default_min_score
   }
 
@@ -51,8 +53,15 @@ pub fn Evidence.score(self) -> Percent {
 
   // The weaker field of a pair counts most, or any number beside order_id would pass for a line's.
   strength = (3 * min(first, last) + max(first, last)) / 4
-  score = strength * @containment / 100
+
+  // The other quarter would still be enough for tenant_id to carry store_rating.
+  ceiling = if @clues.any(clue => clue.lacks_needed_hint()) { default_min_score - 1 } else { 100 }
+  score = min(strength, ceiling) * @containment / 100
   if @is_backward { score / 2 } else { score }
+}
+
+fn Clue.lacks_needed_hint(self) -> Bool {
+  @shape is :flag | :counter and @name_similarity < least_hint
 }
 
 // Either the name or the values can make the case, so each removes a share of the doubt.

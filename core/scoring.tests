@@ -38,6 +38,16 @@ test "a well-named field doesn't carry a nameless counter beside it" {
   expect Evidence { containment: 100, coverage: 100, spread: 100, clues }.score() == 48
 }
 
+test "nor does it carry one whose name is just short of a hint" {
+  (name_similarity, score): (Percent, Int) = each((29, 49), (30, 63))
+  clues: List<Clue> = [
+    Clue { name_similarity: 100, shape: :distinctive },
+    Clue { name_similarity, shape: :counter },
+  ]
+
+  expect Evidence { containment: 100, coverage: 100, spread: 100, clues }.score() == score
+}
+
 test "better evidence never lowers a score" (evidence: Evidence, better: Percent) {
   score = evidence.score()
   expect Evidence { ..evidence, containment: max(evidence.containment, better) }.score() >= score
