@@ -123,6 +123,10 @@ pub fn Dataset.codes_at(self, place: Place) -> List<Int> {
   codes
 }
 
+// Splits a code into a part for each field. One code's first part plus another's second is the code
+// of those two texts.
+pub fn parts_of(code: Int) -> (Int, Int) { (code - code % first_weight, code % first_weight) }
+
 // Returns the text of a code's first field.
 pub fn Dataset.text_of(self, code: Int) -> Str { @texts[code / first_weight] }
 

@@ -2,6 +2,9 @@
 
 part of search
 
+// If this many pairs should have fallen into a key's gaps, the chance that none did is under 1%.
+const telling_misses = 5
+
 // A key is ragged if it lacks a fair part of the pairs that its fields' values could make.
 data PairKey { first: read Field, second: read Field, place: Place, tally: Tally, is_ragged: Bool }
 
@@ -53,31 +56,64 @@ fn try_pair(
     spread: 100,
   }
 
-  if options.admit(perfect, key.clues(first, second, perfect)) is none { return none }
+  if options.admit(perfect, key.clues(first, second, perfect, beats_luck: true)) is none {
+    return none
+  }
 
   tally = Tally.of(dataset.codes_at(source))
   matches = sweep.shared_values(tally, key.tally)
   if matches.is_empty() { return none }
 
   overlap = Overlap.of(tally, key.tally, matches)
-  evidence = try options.admit(overlap, key.clues(first, second, overlap))
+  beats_luck = key.has_gaps_avoided_by(overlap) and key.is_hard_to_hit_for(tally)
+  evidence = try options.admit(overlap, key.clues(first, second, overlap, beats_luck))
   Candidate { source, target: key.place, evidence }
 }
 
-fn PairKey.clues(self, first: Half, second: Half, overlap: Overlap) -> List<Clue> {
+fn PairKey.has_gaps_avoided_by(self, overlap: Overlap) -> Bool {
+  @is_ragged and overlap.value_share == 100 and overlap.found > longest_small_run
+}
+
+// Returns true if several of these pairs would miss the key, on average, once their second values
+// were shuffled. A flag that's seldom raised puts hardly any at risk, however many there are.
+fn PairKey.is_hard_to_hit_for(self, pairs: Tally) -> Bool {
+  firsts = Tally.of(pairs.entries.map(entry => parts_of(entry.code).0))
+  seconds = Tally.of(pairs.entries.map(entry => parts_of(entry.code).1))
+
+  // Stopping early bounds the work, since each try either finds another of the key's pairs or adds
+  // to `misses`.
+  var misses = 0
+  for first in firsts.entries {
+    for second in seconds.entries {
+      if not @tally.contains(first.code + second.code) { misses += first.rows * second.rows }
+      if misses >= telling_misses * pairs.entries.size { return true }
+    }
+  }
+
+  false
+}
+
+fn PairKey.clues(
+  self,
+  first: Half,
+  second: Half,
+  overlap: Overlap,
+  beats_luck: Bool,
+) -> List<Clue> {
   is_own_key = first.field.partners.has(second.field.place.fields[0])
-  avoids_gaps = @is_ragged and overlap.value_share == 100 and overlap.found > longest_small_run
+  avoids_gaps = @has_gaps_avoided_by(overlap)
   [first.comparison, second.comparison].map(alone => {
     // Row numbers avoid a key's gaps with no luck, if the field beside them seldom changes.
     if alone.is_row_number { return alone.clue }
 
-    is_whole = alone.overlap.coverage >= nearly_all
-    Clue { ..alone.clue, shape: shape_in_pair(alone.clue.shape, is_own_key, avoids_gaps, is_whole) }
+    is_tried = beats_luck and alone.overlap.coverage >= nearly_all
+    Clue { ..alone.clue, shape: shape_in_pair(alone.clue.shape, is_own_key, avoids_gaps, is_tried) }
   })
 }
 
-// `is_whole` says that the field uses nearly all the values of its half of the key.
-table shape_in_pair(alone: Shape, is_own_key: Bool, avoids_gaps: Bool, is_whole: Bool) -> Shape {
+// `is_tried` says that the field uses nearly all the values of its half of the key, and often
+// enough that luck wouldn't have kept it out of the gaps.
+table shape_in_pair(alone: Shape, is_own_key: Bool, avoids_gaps: Bool, is_tried: Bool) -> Shape {
   // A collection's own (tenant, id) counts up within each tenant, just as another's does.
   :ordinary         | true  | _    | _    => :counter
 

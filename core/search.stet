@@ -2,7 +2,7 @@
 
 part pairs
 
-import ./dataset { Dataset }
+import ./dataset { Dataset, parts_of }
 import ./links { Candidate }
 import ./names { Name }
 import ./overlap { Overlap, counts_rows, is_short_run, longest_small_run, nearly_all, shape_of }

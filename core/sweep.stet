@@ -104,6 +104,12 @@ pub fn missing_values(field: Tally, key: Tally) -> List<Entry> {
   missing
 }
 
+pub fn Tally.contains(self, code: Int) -> Bool {
+  claim result == @has(code)
+
+  @entries.get(@seek(0, code))?.code == code
+}
+
 // Returns the first position, from `start` on, whose code is at least `code`. The steps double
 // until they pass it, so the time depends on how far away it is.
 fn Tally.seek(self, start: Size, code: Int) -> Size {

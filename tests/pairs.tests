@@ -36,3 +36,40 @@ test "a tenant and a small number are a link if its name gives a hint" {
   expect shown_pairs(reviews_and_stores("sold_by", 5, 1))
     == ["reviews.(tenant_id, sold_by) -> stores.(tenant_id, id): score 57, many to one, exact"]
 }
+
+// Every document has revision 0, and the first `revised` have revision 1 too.
+fn revisions(documents: Size, revised: Size) -> Collection {
+  pair_keyed("revisions", [
+    column("document_id", documents + revised, i => (i - 1) % documents + 1),
+    column("revision", documents + revised, i => (i - 1) / documents),
+  ])
+}
+
+// Each document is viewed `times` times, and `field` is 1 for the first `raised` of them.
+fn views(field: Str, documents: Size, raised: Size, times: Size = 1) -> Collection {
+  viewed = column("document_id", documents * times, i => i % documents + 1)
+  flags = column(field, documents * times, i => Int(i % documents < raised))
+  Collection { ..keyed("views", [viewed, flags]), keys: [] }
+}
+
+test "a flag that's seldom raised isn't half of a link for avoiding a key's gaps" {
+  expect shown_pairs([revisions(100, 40), views("is_spam", 100, 1)]) == []
+}
+
+test "a flag that's raised for a few records is no link, however many rows there are" (seed: u32) {
+  var rng = random.new(seed)
+  documents = 10 + rng.below(150)
+  raised = 1 + rng.below(5)
+  var key = revisions(documents, raised + rng.below(documents - raised))
+  if rng.below(2) == 0 { key.keys[0].reverse() }
+
+  field = one_of(edit rng, ["is_spam", "manager_flag", "revision_flag", "c2"])
+  expect shown_pairs([key, views(field, documents, raised, 1 + rng.below(4))]) == []
+}
+
+test "a nameless flag is half of a link once five of its pairs should have fallen into gaps" {
+  // Half the documents are gaps for a 1, so that takes ten.
+  expect shown_pairs([revisions(100, 50), views("c2", 100, 9)]) == []
+  expect shown_pairs([revisions(100, 50), views("c2", 100, 10)])
+    == ["views.(document_id, c2) -> revisions.(document_id, revision): score 85, one to one, exact"]
+}
