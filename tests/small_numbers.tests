@@ -2,7 +2,10 @@
 
 import random
 import references { Collection, Link, Options }
-import ./exports { Column, all_links, column, keyed, numbered, one_of, shown }
+import ./exports {
+  Column, all_links, collection_styles, column, key_styles, keyed, numbered, one_of, row_numbers,
+  shown,
+}
 
 fn boss(row: Int) -> Int? {
   if row == 1 { none } else { (row + 8) / 10 }
@@ -142,28 +145,6 @@ test "row numbers aren't half of a link just because they avoid a key's gaps" {
 
   wards = numbered("wards", each("id", "row_id", "seq"), 100, [column("tenant_id", 100, _ => 1)])
   expect shown([patients, wards]).filter(link => link.starts_with("wards.")) == []
-}
-
-// A star stands for what a collection holds, such as ward.
-const collection_styles: List<Text> = ["*s", "tbl_*", "clinic_*s", "*_records", "*_lines"]
-
-const key_styles: List<Text> = [
-  "id", "row_id", "RowID", "seq", "seq_key", "num_row", "rec_id", "line_no", "line_seq", "*_id",
-  "*_row_id", "clinic_row_id", "clinic_*_id",
-]
-
-// Two row numbers are a flag. An untidy export has lost some rows, or repeats one.
-fn row_numbers(edit rng: random.Rng) -> List<Int?> {
-  first = rng.below(2)
-  count = [2, 12, 100, 100, 100, 150][rng.below(6)]
-  var numbers = List.filled_by(count, at => first + at)
-  if rng.below(2) == 0 {
-    rng.shuffle(edit numbers)
-    numbers.truncate(count - count / 3)
-  }
-
-  if rng.below(4) == 0 { numbers.push(numbers[0]) }
-  numbers.map(number => some(number))
 }
 
 test "row numbers link no collections, however an export names and numbers them" (seed: u32) {
