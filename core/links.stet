@@ -52,11 +52,13 @@ pub spec fn Link.is_true_of(self, collections: [Collection]) -> Bool {
     and @cardinality.is_to_many == repeats_a_value_of(key, rows)
 }
 
-// Every value is in the key or is listed. What's listed isn't in the key, and is counted right.
+// Every value is in the key or is listed, just once. What's listed isn't in the key, and is counted
+// right.
 pub spec fn are_the_orphans(orphans: [Orphan], rows: [List<Text>], key: [List<Text>]) -> Bool {
-  (every values in rows {
-    key.has(values) or any orphan in orphans { orphan.values == values }
-  })
+  orphans.all_distinct(orphan => orphan.values)
+    and (every values in rows {
+      key.has(values) or any orphan in orphans { orphan.values == values }
+    })
     and every orphan in orphans {
       not key.has(orphan.values) and orphan.rows == rows.count_of(orphan.values) > 0
     }
@@ -74,11 +76,7 @@ pub fn measure(dataset: Dataset, candidate: Candidate) -> Link {
 
   field = tally_at(dataset, candidate.source)
   key = tally_at(dataset, candidate.target)
-  width = candidate.source.fields.size
-  orphans = sweep.missing_values(field, key).map(entry => {
-    Orphan { values: dataset.values_of(entry.code, width), rows: entry.rows }
-  })
-
+  orphans = orphans_of(dataset, field, key, candidate.source.fields.size)
   Link {
     source: candidate.source,
     target: candidate.target,
@@ -87,6 +85,27 @@ pub fn measure(dataset: Dataset, candidate: Candidate) -> Link {
     cardinality: cardinality_of(field, key),
     orphans,
   }
+}
+
+fn orphans_of(dataset: Dataset, field: Tally, key: Tally, width: Size) -> List<Orphan> {
+  proved require every entry in field.entries { dataset.is_code(entry.code, width) }
+  claim result.all_distinct(orphan => orphan.values)
+  claim every entry in field.entries {
+    key.has(entry.code)
+      or any orphan in result { orphan.values == dataset.decoded(entry.code, width) }
+  }
+
+  claim every orphan in result {
+    any entry in field.entries {
+      not key.has(entry.code)
+        and orphan.values == dataset.decoded(entry.code, width)
+        and orphan.rows == entry.rows
+    }
+  }
+
+  sweep.missing_values(field, key).map(entry => {
+    Orphan { values: dataset.values_of(entry.code, width), rows: entry.rows }
+  })
 }
 
 spec fn is_tally_of(dataset: Dataset, tally: Tally, rows: [List<Text>], width: Int) -> Bool {
