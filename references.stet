@@ -37,6 +37,9 @@ pub type Percent = percent.Percent
 // likeliest first. It fails if a name is repeated, or a row or a key doesn't fit its collection.
 pub fn discover(collections: [Collection], options: Options = Options {}) -> List<Proposal>
     fails Problem {
+  // Nothing else is refused.
+  claim succeeds == records.are_valid(collections)
+
   // A link is called exact if and only if the target has the values of every row that has no null.
   claim if succeeds {
     every proposal in result {

@@ -15,6 +15,7 @@ pub type Dataset {
   texts: List<Str>,
   columns: List<List<Column>>,
 }
+  claim records.are_valid(@collections)
   claim has_no_repeats(@texts)
   claim @columns.size == @collections.size
   claim every at in 0..@columns.size { are_columns_of(@collections[at], @columns[at], @texts) }
@@ -49,6 +50,7 @@ spec fn are_ids_of(texts: [Str], ids: Map<Str, TextId>) -> Bool {
 }
 
 pub fn Dataset.of(collections: [Collection]) -> Dataset fails Problem {
+  claim succeeds == records.are_valid(collections)
   claim if succeeds { result.collections == collections }
 
   records.validate(collections)

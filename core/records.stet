@@ -47,8 +47,30 @@ Problem is Shown {
   }
 }
 
-// Fails unless each name means just one thing, and every row and key fits its collection.
+// Each name means just one thing, and every row and key fits its collection.
+pub spec fn are_valid(collections: [Collection]) -> Bool {
+  collections.all_distinct(collection => collection.name)
+    and every collection in collections { collection.is_valid() }
+}
+
+pub spec fn Collection.is_valid(self) -> Bool {
+  @fields.all_distinct(field => field)
+    and (every row in @rows { row.size == @fields.size })
+    and every key in @keys { @has_place(key) }
+}
+
+// These are one of the collection's fields, or two different ones.
+pub spec fn Collection.has_place(self, fields: [Text]) -> Bool {
+  match fields {
+    [only] => @fields.has(only)
+    [first, second] => @fields.has(first) and @fields.has(second) and first != second
+    else => false
+  }
+}
+
 pub fn validate(collections: [Collection]) fails Problem {
+  claim succeeds == are_valid(collections)
+
   if first_repeat(collections.map(collection => collection.name)) is some(name) {
     fail Problem { collection: name, reason: :repeated_collection }
   }
@@ -59,6 +81,8 @@ pub fn validate(collections: [Collection]) fails Problem {
 }
 
 fn Collection.fault(self) -> Reason? {
+  claim (result is none) == @is_valid()
+
   if first_repeat(@fields) is some(field) { return :repeated_field(field) }
   if @rows.find_where(row => row.size != @fields.size) is some(at) { return :wrong_row_size(at) }
 
@@ -75,6 +99,8 @@ fn Collection.fault(self) -> Reason? {
 }
 
 fn first_repeat(names: [Text]) -> Text? {
+  claim (result is none) == names.all_distinct(name => name)
+
   var seen = Set<Str>()
   for name in names {
     if not seen.add(name) { return name }
