@@ -56,6 +56,12 @@ pub fn discover(collections: [Collection], options: Options = Options {}) -> Lis
     }
   }
 
+  // A proposal has every link of its field. None beats those in `links`, and any that ties is
+  // there.
+  claim if succeeds {
+    every proposal in result { proposal.shows_the_best_of(ranking.links_in(result)) }
+  }
+
   dataset = Dataset.of(collections)
   candidates = search.candidates(dataset, options)
   ranking.rank(candidates.map(candidate => links.measure(dataset, candidate)))

@@ -11,14 +11,20 @@ pub fn Proposal.is_ambiguous(self) -> Bool { @links.size > 1 }
 
 pub spec fn Proposal.has(self, link: Link) -> Bool { @links.has(link) or @runners_up.has(link) }
 
+// It has all the links of one field and no others, and it shows just those with the top score.
 pub spec fn Proposal.shows_the_best_of(self, all: [Link]) -> Bool {
   not @links.is_empty() and every shown in @links {
     every link in all {
-      if subject_of(link) == subject_of(shown) {
-        link.score <= shown.score and @links.has(link) == (link.score == shown.score)
-      }
+      is_rival = link.source.is_same_as(shown.source)
+      @has(link) == is_rival
+        and @links.has(link) == (is_rival and link.score == shown.score)
+        and @runners_up.has(link) == (is_rival and link.score < shown.score)
     }
   }
+}
+
+pub spec fn links_in(proposals: [Proposal]) -> [Link] {
+  proposals.flat_map(proposal => proposal.links + proposal.runners_up)
 }
 
 pub fn rank(take links: List<Link>) -> List<Proposal> {
@@ -61,7 +67,7 @@ fn rivals_in(links: [Link]) -> List<List<Link>> {
   claim every rivals in result {
     every one in rivals {
       links.has(one)
-        and every other in links { rivals.has(other) == (subject_of(other) == subject_of(one)) }
+        and every other in links { rivals.has(other) == other.source.is_same_as(one.source) }
     }
   }
 
@@ -74,7 +80,8 @@ fn proposal_of(rivals: [Link]) -> Proposal {
   claim every link in rivals { result.has(link) }
   claim every shown in result.links {
     every link in rivals {
-      link.score <= shown.score and result.links.has(link) == (link.score == shown.score)
+      result.links.has(link) == (link.score == shown.score)
+        and result.runners_up.has(link) == (link.score < shown.score)
     }
   }
 

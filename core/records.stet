@@ -15,6 +15,11 @@ pub data Place { collection: Text, fields: List<Text> }
 
 Place is Ordered
 
+// Two fields are the same pair in either order.
+pub spec fn Place.is_same_as(self, other: Place) -> Bool {
+  @collection == other.collection and is_permutation(@fields, other.fields)
+}
+
 Place is Shown {
   fn text(self) -> Text {
     if @fields is [field] { return "{@collection}.{field}" }
