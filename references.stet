@@ -10,7 +10,7 @@ import csv
 import ./core/dataset { Dataset }
 import ./core/links
 import ./core/percent
-import ./core/ranking
+import ./core/ranking { links_in }
 import ./core/records
 import ./core/scoring
 import ./core/search
@@ -42,29 +42,60 @@ pub fn discover(collections: [Collection], options: Options = Options {}) -> Lis
 
   // A link is called exact if and only if the target has the values of every row that has no null.
   claim if succeeds {
-    every proposal in result {
-      every link in proposal.links + proposal.runners_up {
-        link.is_exact() == links.has_no_orphan(collections, link.source, link.target)
-      }
+    every link in links_in(result) {
+      link.is_exact() == links.has_no_orphan(collections, link.source, link.target)
     }
   }
 
   // Each link's orphans and cardinality are those of the records.
   claim if succeeds {
-    every proposal in result {
-      every link in proposal.links + proposal.runners_up { link.is_true_of(collections) }
+    every link in links_in(result) { link.is_true_of(collections) }
+  }
+
+  // Each link goes from a field or a pair to a declared key, and has the score of its evidence.
+  claim if succeeds {
+    every link in links_in(result) {
+      search.could_link(collections, link.source, link.target)
+        and link.score == link.evidence.score() >= options.min_score
+    }
+  }
+
+  // That evidence is what the link gets when it's weighed by itself.
+  claim if succeeds {
+    every link in links_in(result) {
+      search.evidence_for(
+        Dataset.of(collections),
+        link.source,
+        link.target,
+        options.min_containment,
+      ) == link.evidence.unmarked()
+    }
+  }
+
+  // A field that's judged to be a flag or a counter needs a hint from its name.
+  claim if succeeds and options.min_score >= scoring.default_min_score {
+    every link in links_in(result) {
+      every clue in link.evidence.clues {
+        if clue.shape is :flag | :counter { clue.name_similarity >= scoring.least_hint }
+      }
     }
   }
 
   // A proposal has every link of its field. None beats those in `links`, and any that ties is
   // there.
   claim if succeeds {
-    every proposal in result { proposal.shows_the_best_of(ranking.links_in(result)) }
+    every proposal in result { proposal.shows_the_best_of(links_in(result)) }
   }
 
   dataset = Dataset.of(collections)
   candidates = search.candidates(dataset, options)
-  ranking.rank(candidates.map(candidate => links.measure(dataset, candidate)))
+  measured = candidates.map(candidate => links.measure(dataset, candidate))
+  prove every link in measured {
+    search.evidence_for(dataset, link.source, link.target, options.min_containment)
+      == link.evidence.unmarked()
+  }
+
+  ranking.rank(measured)
 }
 
 // Reads a collection from CSV text whose first row names the fields. A cell is null if it's spelled

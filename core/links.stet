@@ -71,6 +71,7 @@ pub spec fn repeats_a_value_of(rows: [List<Text>], others: [List<Text>]) -> Bool
 pub fn measure(dataset: Dataset, candidate: Candidate) -> Link {
   require candidate.source.fields.size == candidate.target.fields.size
   claim result.source == candidate.source and result.target == candidate.target
+  claim result.evidence == candidate.evidence and result.score == candidate.evidence.score()
   claim result.is_true_of(dataset.collections)
   claim result.is_exact() == has_no_orphan(dataset.collections, result.source, result.target)
 

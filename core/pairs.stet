@@ -19,13 +19,30 @@ fn PairKey.of(dataset: Dataset, first: Field, second: Field) -> PairKey {
 }
 
 fn pairs(dataset: Dataset, fields: [Field], key: PairKey, options: Options) -> List<Candidate> {
+  proved require key.is_of(dataset), is_table_of(dataset, fields)
+  proved require is_key_in(dataset.collections, key.place)
+  claim every candidate in result { is_fit(dataset, candidate, options) }
+
   seconds = halves(dataset, fields, key.second)
-  halves(dataset, fields, key.first).flat_map(first => {
-    seconds.filter_map(second => try_pair(dataset, first, second, key, options))
-  })
+  var found = List<Candidate>()
+  for first in halves(dataset, fields, key.first) {
+    invariant every candidate in found { is_fit(dataset, candidate, options) }
+
+    for second in seconds {
+      invariant every candidate in found { is_fit(dataset, candidate, options) }
+
+      if try_pair(dataset, first, second, key, options) is some(candidate) { found.push(candidate) }
+    }
+  }
+
+  found
 }
 
 fn halves(dataset: Dataset, fields: [Field], key_field: Field) -> List<Half> {
+  claim every half in result {
+    fields.has(half.field) and compare(dataset, half.field, key_field) == half.comparison
+  }
+
   var found = List<Half>()
   for field in fields {
     if compare(dataset, field, key_field) is some(comparison) {
@@ -43,31 +60,53 @@ fn try_pair(
   key: PairKey,
   options: Options,
 ) -> Candidate? {
+  proved require key.is_of(dataset),
+    first.is_of(dataset, key.first),
+    second.is_of(dataset, key.second)
+  proved require is_key_in(dataset.collections, key.place)
+  proved require are_together(dataset, first.field, second.field)
+  claim if result is some(candidate) { is_fit(dataset, candidate, options) }
+
   source = joined(first.field, second.field)
   if first.field.place == second.field.place or source == key.place { return none }
 
   // Sorting a pair's rows is the slow part, so skip it if even a perfect fit would score too
   // little.
+  if key.best_score(first, second) < options.min_score { return none }
+
+  evidence = try weigh_pair(dataset, first, second, key, options.min_containment)
+  if evidence.score() < options.min_score { return none }
+  Candidate { source, target: key.place, evidence }
+}
+
+fn weigh_pair(
+  dataset: Dataset,
+  first: Half,
+  second: Half,
+  key: PairKey,
+  min_containment: Percent,
+) -> Evidence? {
+  tally = Tally.of(dataset.codes_at(joined(first.field, second.field)))
+  matches = sweep.shared_values(tally, key.tally)
+  if matches.is_empty() { return none }
+
+  overlap = Overlap.of(tally, key.tally, matches)
+  if not overlap.fits(min_containment) { return none }
+
+  beats_luck = key.has_gaps_avoided_by(overlap) and key.is_hard_to_hit_for(tally)
+  evidence_from(overlap, key.clues(first, second, overlap, beats_luck))
+}
+
+fn PairKey.best_score(self, first: Half, second: Half) -> Percent {
   perfect = Overlap {
-    found: key.tally.entries.size,
+    found: @tally.entries.size,
     row_share: 100,
     value_share: 100,
     coverage: 100,
     spread: 100,
   }
 
-  if options.admit(perfect, key.clues(first, second, perfect, beats_luck: true)) is none {
-    return none
-  }
-
-  tally = Tally.of(dataset.codes_at(source))
-  matches = sweep.shared_values(tally, key.tally)
-  if matches.is_empty() { return none }
-
-  overlap = Overlap.of(tally, key.tally, matches)
-  beats_luck = key.has_gaps_avoided_by(overlap) and key.is_hard_to_hit_for(tally)
-  evidence = try options.admit(overlap, key.clues(first, second, overlap, beats_luck))
-  Candidate { source, target: key.place, evidence }
+  evidence_from(perfect, @clues(first, second, perfect, beats_luck: true)).score()
 }
 
 fn PairKey.has_gaps_avoided_by(self, overlap: Overlap) -> Bool {

@@ -29,16 +29,11 @@ pub spec fn links_in(proposals: [Proposal]) -> [Link] {
 
 pub fn rank(take links: List<Link>) -> List<Proposal> {
   // No link is made up or lost.
-  claim every proposal in result {
-    every link in proposal.links + proposal.runners_up { (old links).has(link) }
-  }
-
-  claim every link in old links {
-    any proposal in result { proposal.has(link) }
-  }
+  claim every link in links_in(result) { (old links).has(link) }
+  claim every link in old links { links_in(result).has(link) }
 
   // Whatever is shown for a field, no link of that field is better, and any that ties is beside it.
-  claim every proposal in result { proposal.shows_the_best_of(old links) }
+  claim every proposal in result { proposal.shows_the_best_of(links_in(result)) }
 
   var proposals = List<Proposal>()
   for rivals in rivals_in(best_first(links)) {

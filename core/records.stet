@@ -73,6 +73,25 @@ pub spec fn Collection.has_place(self, fields: [Text]) -> Bool {
   }
 }
 
+// A key that's given twice counts in the order that its fields first had.
+pub spec fn Collection.has_key(self, fields: [Text]) -> Bool {
+  any at, key in @keys {
+    key == fields and every earlier in @keys[..at] { not is_permutation(earlier, key) }
+  }
+}
+
+pub spec fn is_place_in(collections: [Collection], place: Place) -> Bool {
+  any collection in collections {
+    collection.name == place.collection and collection.has_place(place.fields)
+  }
+}
+
+pub spec fn is_key_in(collections: [Collection], place: Place) -> Bool {
+  any collection in collections {
+    collection.name == place.collection and collection.has_key(place.fields)
+  }
+}
+
 pub fn validate(collections: [Collection]) fails Problem {
   claim succeeds == are_valid(collections)
 

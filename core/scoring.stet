@@ -33,6 +33,9 @@ pub data Evidence {
   is_backward: Bool = false,
 } where 1 <= clues.size <= 2
 
+// The evidence as it was before the link was compared with its opposite.
+pub spec fn Evidence.unmarked(self) -> Evidence { Evidence { ..self, is_backward: false } }
+
 pub fn Evidence.score(self) -> Percent {
   // Small numbers aren't proposed just for being in a key, however well they fill it, and whatever
   // field they're paired with.

@@ -1,13 +1,13 @@
 // Tries fields against keys, and returns the candidates that score well enough.
 
-part pairs
+part pairs, plain
 
 import ./dataset { Dataset, parts_of }
 import ./links { Candidate }
 import ./names { Name }
 import ./overlap { Overlap, counts_rows, is_short_run, longest_small_run, nearly_all, shape_of }
 import ./percent { Percent }
-import ./records { Collection, Place }
+import ./records { Collection, Place, is_key_in, is_place_in }
 import ./scoring { Clue, Evidence, Shape, default_min_score, least_hint }
 import ./sweep { Tally }
 
@@ -26,29 +26,66 @@ data Field { place: Place, name: Name, tally: Tally, partners: List<Text> }
 data Comparison { overlap: Overlap, clue: Clue, is_row_number: Bool }
 
 pub fn candidates(dataset: Dataset, options: Options) -> List<Candidate> {
+  claim every candidate in result {
+    could_link(dataset.collections, candidate.source, candidate.target)
+      and candidate.evidence.score() >= options.min_score
+      and evidence_for(dataset, candidate.source, candidate.target, options.min_containment)
+        == candidate.evidence.unmarked()
+  }
+
+  var found = fits(dataset, options)
+  mark_backward(edit found)
+  found.filter(candidate => candidate.evidence.score() >= options.min_score)
+}
+
+// Returns the candidates that score well enough before their direction is looked at.
+fn fits(dataset: Dataset, options: Options) -> List<Candidate> {
+  claim every candidate in result { is_fit(dataset, candidate, options) }
+
   tables = dataset.collections.map(collection => fields_of(dataset, collection))
 
   var found = List<Candidate>()
   for at, collection in dataset.collections {
     for key in distinct_keys(collection) {
-      parts = key.map(name => collection.fields.find(name) else panic("keys were validated"))
-      if parts is [first, second] {
-        pair_key = PairKey.of(dataset, tables[at][first], tables[at][second])
-        for fields in tables { found.append(pairs(dataset, fields, pair_key, options)) }
-      } else {
-        for fields in tables {
-          found.append(singles(dataset, fields, tables[at][parts[0]], options))
-        }
-      }
+      found.append(fits_of_key(dataset, tables, at, key, options))
     }
   }
 
-  mark_backward(edit found)
-  found.filter(candidate => candidate.evidence.score() >= options.min_score)
+  found
+}
+
+fn fits_of_key(
+  dataset: Dataset,
+  tables: [List<Field>],
+  at: Size,
+  key: [Text],
+  options: Options,
+) -> List<Candidate> {
+  proved require are_tables_of(dataset, tables),
+    at < tables.size,
+    dataset.collections[at].has_key(key)
+  claim every candidate in result { is_fit(dataset, candidate, options) }
+
+  parts =
+    key.map(name => dataset.collections[at].fields.find(name) else panic("keys were validated"))
+  if parts is [first, second] {
+    pair_key = PairKey.of(dataset, tables[at][first], tables[at][second])
+    tables.flat_map(fields => pairs(dataset, fields, pair_key, options))
+  } else {
+    tables.flat_map(fields => singles(dataset, fields, tables[at][parts[0]], options))
+  }
 }
 
 // Two keys that share most of their values each fit the other, but usually just one refers.
 fn mark_backward(edit found: List<Candidate>) {
+  claim found.size == old found.size
+  claim every at, candidate in found {
+    before = (old found)[at]
+    candidate.source == before.source
+      and candidate.target == before.target
+      and candidate.evidence.unmarked() == before.evidence.unmarked()
+  }
+
   scores = Map.of(found, each => (route(each.source, each.target), each.evidence.score()))
   for edit candidate in found {
     opposite = scores.get(route(candidate.target, candidate.source)) else continue
@@ -63,32 +100,65 @@ fn route(source: Place, target: Place) -> (Text, Text, List<(Text, Text)>) {
 }
 
 fn fields_of(dataset: Dataset, collection: Collection) -> List<Field> {
-  collection.fields.map(field => {
-    place = Place { collection: collection.name, fields: [field] }
-    name = Name.of(collection.name, field, is_key: collection.keys.has(place.fields))
-    partners = collection.keys
-      .filter(key => key.has(field))
-      .flat_map(key => key.filter(other => other != field))
+  proved require dataset.collections.has(collection)
+  claim are_fields_of(dataset, collection, result)
 
-    Field { place, name, tally: Tally.of(dataset.codes_at(place)), partners }
+  collection.fields.map(field => {
+    Field.at(dataset, collection.name, field) else panic("the collection is the dataset's")
   })
+}
+
+fn Field.at(dataset: Dataset, collection_name: Str, field: Str) -> Field? {
+  claim if result is some(found) {
+    found.place.collection == collection_name and found.place.fields == [field]
+  }
+
+  collection = try dataset.collections.first_where(each => each.name == collection_name)
+  place = Place { collection: collection.name, fields: [field] }
+  name = Name.of(collection.name, field, is_key: collection.keys.has(place.fields))
+  partners = collection.keys
+    .filter(key => key.has(field))
+    .flat_map(key => key.filter(other => other != field))
+
+  Field { place, name, tally: Tally.of(dataset.codes_at(place)), partners }
 }
 
 // A key that's given twice, even in another order, would otherwise tie with itself.
 fn distinct_keys(collection: Collection) -> List<List<Text>> {
-  var seen = Set<List<Text>>()
-  collection.keys.filter(key => seen.add(key.sorted()))
+  claim every key in result { collection.has_key(key) }
+  claim every key in collection.keys {
+    if collection.has_key(key) { result.has(key) }
+  }
+
+  var distinct = List<List<Text>>()
+  for at, key in collection.keys {
+    if not collection.keys[..at].any(earlier => earlier.sorted() == key.sorted()) {
+      distinct.push(key)
+    }
+  }
+
+  distinct
 }
 
 // Returns the candidates from one collection's fields to a key of one field.
 fn singles(dataset: Dataset, fields: [Field], key: Field, options: Options) -> List<Candidate> {
+  proved require key.is_of(dataset), is_table_of(dataset, fields)
+  proved require is_key_in(dataset.collections, key.place)
+  claim every candidate in result { is_fit(dataset, candidate, options) }
+
   fields.filter_map(field => {
     if field.place == key.place { return none }
 
-    comparison = try compare(dataset, field, key)
-    evidence = try options.admit(comparison.overlap, [comparison.clue])
+    evidence = try weigh_single(dataset, field, key, options.min_containment)
+    if evidence.score() < options.min_score { return none }
     some(Candidate { source: field.place, target: key.place, evidence })
   })
+}
+
+fn weigh_single(dataset: Dataset, field: Field, key: Field, min_containment: Percent) -> Evidence? {
+  comparison = try compare(dataset, field, key)
+  if not comparison.overlap.fits(min_containment) { return none }
+  evidence_from(comparison.overlap, [comparison.clue])
 }
 
 // Returns none if the two have no value in common.
@@ -110,14 +180,11 @@ fn compare(dataset: Dataset, field: Field, key: Field) -> Comparison? {
   Comparison { overlap, clue, is_row_number }
 }
 
-// Returns the evidence for a candidate, if it's enough.
-fn Options.admit(self, overlap: Overlap, take clues: List<Clue>) -> Evidence? {
-  evidence = Evidence {
+fn evidence_from(overlap: Overlap, take clues: List<Clue>) -> Evidence {
+  Evidence {
     containment: overlap.containment(),
     coverage: overlap.coverage,
     spread: overlap.spread,
     clues,
   }
-
-  if overlap.fits(@min_containment) and evidence.score() >= @min_score { evidence } else { none }
 }
