@@ -72,6 +72,31 @@ pub fn discover(collections: [Collection], options: Options = Options {}) -> Lis
     }
   }
 
+  // No link that meets the options is left out, so nor is any that ties with one that's shown.
+  claim if succeeds {
+    every source: Place {
+      every target: Place {
+        if search.is_due(Dataset.of(collections), source, target, options) {
+          any link in links_in(result) { link.source == source and link.target == target }
+        }
+      }
+    }
+  }
+
+  // A score is only halved if the link the other way is weighed higher.
+  claim if succeeds {
+    every link in links_in(result) {
+      if link.evidence.is_backward {
+        search.is_outweighed(
+          Dataset.of(collections),
+          link.source,
+          link.target,
+          options.min_containment,
+        )
+      }
+    }
+  }
+
   // A field that's judged to be a flag or a counter needs a hint from its name.
   claim if succeeds and options.min_score >= scoring.default_min_score {
     every link in links_in(result) {

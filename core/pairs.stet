@@ -22,25 +22,62 @@ fn pairs(dataset: Dataset, fields: [Field], key: PairKey, options: Options) -> L
   proved require key.is_of(dataset), is_table_of(dataset, fields)
   proved require is_key_in(dataset.collections, key.place)
   claim every candidate in result { is_fit(dataset, candidate, options) }
+  claim has_links_from(dataset, fields, key.place, options, result)
 
+  firsts = halves(dataset, fields, key.first)
   seconds = halves(dataset, fields, key.second)
   var found = List<Candidate>()
-  for first in halves(dataset, fields, key.first) {
+  for done, first in firsts {
     invariant every candidate in found { is_fit(dataset, candidate, options) }
-
-    for second in seconds {
-      invariant every candidate in found { is_fit(dataset, candidate, options) }
-
-      if try_pair(dataset, first, second, key, options) is some(candidate) { found.push(candidate) }
+    invariant every each in firsts[..done] {
+      has_pairs(dataset, each, seconds, key.place, options, found)
     }
+
+    found.append(pairs_with(dataset, first, seconds, key, options))
+  }
+
+  prove every first in fields {
+    every second in fields {
+      source = pair_of(first, second)
+      not is_enough(dataset, first.place, key.place, options)
+        and if is_enough(dataset, source, key.place, options) { has_link(found, source, key.place) }
+    }
+  } by {
+    a_pair_needs_both_halves(dataset, first, second, key, options)
   }
 
   found
 }
 
+fn pairs_with(
+  dataset: Dataset,
+  first: Half,
+  seconds: [Half],
+  key: PairKey,
+  options: Options,
+) -> List<Candidate> {
+  proved require key.is_of(dataset),
+    is_key_in(dataset.collections, key.place),
+    first.is_of(dataset, key.first)
+  proved require every second in seconds {
+    second.is_of(dataset, key.second) and are_together(dataset, first.field, second.field)
+  }
+
+  claim every candidate in result { is_fit(dataset, candidate, options) }
+  claim has_pairs(dataset, first, seconds, key.place, options, result)
+
+  seconds.filter_map(second => try_pair(dataset, first, second, key, options))
+}
+
 fn halves(dataset: Dataset, fields: [Field], key_field: Field) -> List<Half> {
   claim every half in result {
     fields.has(half.field) and compare(dataset, half.field, key_field) == half.comparison
+  }
+
+  claim every field in fields {
+    if compare(dataset, field, key_field) is not none {
+      any half in result { half.field == field }
+    }
   }
 
   var found = List<Half>()
@@ -66,13 +103,20 @@ fn try_pair(
   proved require is_key_in(dataset.collections, key.place)
   proved require are_together(dataset, first.field, second.field)
   claim if result is some(candidate) { is_fit(dataset, candidate, options) }
+  claim if is_enough(dataset, pair_of(first.field, second.field), key.place, options) {
+    result is some(candidate)
+      and candidate.source == pair_of(first.field, second.field)
+      and candidate.target == key.place
+  }
 
   source = joined(first.field, second.field)
+  prove source == pair_of(first.field, second.field)
+  proof a_pair_is_weighed_as_one(dataset, first, second, key, options.min_containment)
   if first.field.place == second.field.place or source == key.place { return none }
 
   // Sorting a pair's rows is the slow part, so skip it if even a perfect fit would score too
   // little.
-  if key.best_score(first, second) < options.min_score { return none }
+  if key.best_evidence(first, second).score() < options.min_score { return none }
 
   evidence = try weigh_pair(dataset, first, second, key, options.min_containment)
   if evidence.score() < options.min_score { return none }
@@ -86,6 +130,9 @@ fn weigh_pair(
   key: PairKey,
   min_containment: Percent,
 ) -> Evidence? {
+  // So the search loses nothing by skipping a pair whose best score is too little.
+  claim if result is some(evidence) { evidence.score() <= key.best_evidence(first, second).score() }
+
   tally = Tally.of(dataset.codes_at(joined(first.field, second.field)))
   matches = sweep.shared_values(tally, key.tally)
   if matches.is_empty() { return none }
@@ -94,10 +141,13 @@ fn weigh_pair(
   if not overlap.fits(min_containment) { return none }
 
   beats_luck = key.has_gaps_avoided_by(overlap) and key.is_hard_to_hit_for(tally)
-  evidence_from(overlap, key.clues(first, second, overlap, beats_luck))
+  evidence = evidence_from(overlap, key.clues(first, second, overlap, beats_luck))
+  prove overlap.found <= key.tally.entries.size
+  proof scoring.better_evidence_scores_no_less(evidence, key.best_evidence(first, second))
+  evidence
 }
 
-fn PairKey.best_score(self, first: Half, second: Half) -> Percent {
+fn PairKey.best_evidence(self, first: Half, second: Half) -> Evidence {
   perfect = Overlap {
     found: @tally.entries.size,
     row_share: 100,
@@ -106,7 +156,7 @@ fn PairKey.best_score(self, first: Half, second: Half) -> Percent {
     spread: 100,
   }
 
-  evidence_from(perfect, @clues(first, second, perfect, beats_luck: true)).score()
+  evidence_from(perfect, @clues(first, second, perfect, beats_luck: true))
 }
 
 fn PairKey.has_gaps_avoided_by(self, overlap: Overlap) -> Bool {

@@ -41,6 +41,112 @@ pub spec fn could_link(collections: [Collection], source: Place, target: Place) 
     and source != target
 }
 
+// The two fit each other, and the link the other way is weighed higher.
+pub spec fn is_outweighed(
+  dataset: Dataset,
+  source: Place,
+  target: Place,
+  min_containment: Percent,
+) -> Bool {
+  ours = evidence_for(dataset, source, target, min_containment) else return false
+  any from: Place {
+    any to: Place {
+      could_link(dataset.collections, from, to)
+        and is_same_link(from, to, target, source)
+        and evidence_for(dataset, from, to, min_containment) is some(theirs)
+        and theirs.score() > ours.score()
+    }
+  }
+}
+
+spec fn is_same_link(
+  source: Place,
+  target: Place,
+  other_source: Place,
+  other_target: Place,
+) -> Bool {
+  source.collection == other_source.collection
+    and target.collection == other_target.collection
+    and (source.fields == other_source.fields and target.fields == other_target.fields
+      or source.fields == other_source.fields.reversed()
+        and target.fields == other_target.fields.reversed())
+}
+
+// The link meets the options, with its score halved if it's outweighed.
+pub spec fn is_due(dataset: Dataset, source: Place, target: Place, options: Options) -> Bool {
+  if not could_link(dataset.collections, source, target) { return false }
+
+  evidence = evidence_for(dataset, source, target, options.min_containment) else return false
+  is_backward = is_outweighed(dataset, source, target, options.min_containment)
+  Evidence { ..evidence, is_backward }.score() >= options.min_score
+}
+
+// The link meets the options, before its direction is looked at.
+spec fn is_enough(dataset: Dataset, source: Place, target: Place, options: Options) -> Bool {
+  opaque
+
+  could_link(dataset.collections, source, target)
+    and evidence_for(dataset, source, target, options.min_containment) is some(evidence)
+    and evidence.score() >= options.min_score
+}
+
+spec fn has_link(found: [Candidate], source: Place, target: Place) -> Bool {
+  any candidate in found { candidate.source == source and candidate.target == target }
+}
+
+// Every link from these fields to the target is found, if it's enough.
+spec fn has_links_from(
+  dataset: Dataset,
+  fields: [Field],
+  target: Place,
+  options: Options,
+  found: [Candidate],
+) -> Bool {
+  every source: Place {
+    if is_among(fields, source) and is_enough(dataset, source, target, options) {
+      has_link(found, source, target)
+    }
+  }
+}
+
+spec fn has_links_to(
+  dataset: Dataset,
+  target: Place,
+  options: Options,
+  found: [Candidate],
+) -> Bool {
+  every source: Place {
+    if is_enough(dataset, source, target, options) { has_link(found, source, target) }
+  }
+}
+
+spec fn has_pairs(
+  dataset: Dataset,
+  first: Half,
+  seconds: [Half],
+  target: Place,
+  options: Options,
+  found: [Candidate],
+) -> Bool {
+  every second in seconds {
+    source = pair_of(first.field, second.field)
+    if is_enough(dataset, source, target, options) { has_link(found, source, target) }
+  }
+}
+
+spec fn is_among(fields: [Field], source: Place) -> Bool {
+  any first in fields {
+    first.place == source or any second in fields { pair_of(first, second) == source }
+  }
+}
+
+spec fn pair_of(first: Field, second: Field) -> Place {
+  Place {
+    collection: first.place.collection,
+    fields: [first.place.fields.get(0) else "", second.place.fields.get(0) else ""],
+  }
+}
+
 spec fn is_fit(dataset: Dataset, candidate: Candidate, options: Options) -> Bool {
   opaque
 
@@ -89,4 +195,48 @@ spec fn are_together(dataset: Dataset, first: Field, second: Field) -> Bool {
       field.place.collection == collection.name and collection.has_place(field.place.fields)
     }
   }
+}
+
+proof fn every_place_is_in_a_table(dataset: Dataset, tables: [List<Field>], source: Place) {
+  require are_tables_of(dataset, tables), is_place_in(dataset.collections, source)
+  claim any fields in tables { is_among(fields, source) }
+
+  prove every at, collection in dataset.collections {
+    if collection.name == source.collection and collection.has_place(source.fields) {
+      is_among(tables[at], source)
+    }
+  } by {
+    first = tables[at][collection.fields.find(source.fields[0]) else 0]
+    last = tables[at][collection.fields.find(source.fields[source.fields.size - 1]) else 0]
+    prove source == if source.fields.size == 1 { first.place } else { pair_of(first, last) }
+  }
+}
+
+proof fn a_pair_needs_both_halves(
+  dataset: Dataset,
+  first: Field,
+  second: Field,
+  key: PairKey,
+  options: Options,
+) {
+  require key.is_of(dataset), first.is_of(dataset), second.is_of(dataset)
+  require first.place.collection == second.place.collection
+  claim not is_enough(dataset, first.place, key.place, options)
+  claim if is_enough(dataset, pair_of(first, second), key.place, options) {
+    compare(dataset, first, key.first) is not none
+      and compare(dataset, second, key.second) is not none
+  }
+}
+
+proof fn a_pair_is_weighed_as_one(
+  dataset: Dataset,
+  first: Half,
+  second: Half,
+  key: PairKey,
+  least: Percent,
+) {
+  require key.is_of(dataset), first.is_of(dataset, key.first), second.is_of(dataset, key.second)
+  require first.field.place.collection == second.field.place.collection
+  claim evidence_for(dataset, pair_of(first.field, second.field), key.place, least)
+    == weigh_pair(dataset, first, second, key, least)
 }

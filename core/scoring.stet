@@ -73,3 +73,27 @@ fn Clue.strength(self, usage: Percent) -> Percent {
   from_values = @shape.for_fitting + usage * @shape.for_usage / 100
   100 - (100 - from_name) * (100 - from_values) / 100
 }
+
+pub proof fn better_evidence_scores_no_less(evidence: Evidence, better: Evidence) {
+  require evidence.containment <= better.containment, evidence.is_backward == better.is_backward
+  require evidence.coverage <= better.coverage, evidence.spread <= better.spread
+  require evidence.clues.size == better.clues.size,
+    every at, clue in better.clues {
+      clue.name_similarity == evidence.clues[at].name_similarity
+        and (clue.shape == evidence.clues[at].shape or clue.shape == :distinctive)
+    }
+
+  claim evidence.score() <= better.score()
+
+  usage = (evidence.coverage + evidence.spread) / 2
+  better_usage = (better.coverage + better.spread) / 2
+  last = evidence.clues.size - 1
+  better_clue_is_no_weaker(evidence.clues[0], usage, better.clues[0], better_usage)
+  better_clue_is_no_weaker(evidence.clues[last], usage, better.clues[last], better_usage)
+}
+
+proof fn better_clue_is_no_weaker(clue: Clue, usage: Percent, better: Clue, better_usage: Percent) {
+  require usage <= better_usage, clue.name_similarity == better.name_similarity
+  require better.shape == clue.shape or better.shape == :distinctive
+  claim clue.strength(usage) <= better.strength(better_usage) by { cases clue.shape }
+}

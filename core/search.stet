@@ -33,20 +33,68 @@ pub fn candidates(dataset: Dataset, options: Options) -> List<Candidate> {
         == candidate.evidence.unmarked()
   }
 
+  claim every candidate in result {
+    if candidate.evidence.is_backward {
+      is_outweighed(dataset, candidate.source, candidate.target, options.min_containment)
+    }
+  }
+
+  claim every source: Place {
+    every target: Place {
+      if is_due(dataset, source, target, options) { has_link(result, source, target) }
+    }
+  }
+
   var found = fits(dataset, options)
+  spec unmarked = found
   mark_backward(edit found)
+  prove every at, candidate in found {
+    if candidate.evidence.is_backward {
+      is_outweighed(dataset, candidate.source, candidate.target, options.min_containment)
+    }
+  } by {
+    prove is_fit(dataset, unmarked[at], options)
+    prove every other in unmarked {
+      if is_same_link(other.source, other.target, candidate.target, candidate.source)
+          and other.evidence.score() > unmarked[at].evidence.score() {
+        is_outweighed(dataset, candidate.source, candidate.target, options.min_containment)
+      }
+    }
+  }
+
   found.filter(candidate => candidate.evidence.score() >= options.min_score)
 }
 
 // Returns the candidates that score well enough before their direction is looked at.
 fn fits(dataset: Dataset, options: Options) -> List<Candidate> {
   claim every candidate in result { is_fit(dataset, candidate, options) }
+  claim every source: Place {
+    every target: Place {
+      if is_enough(dataset, source, target, options) { has_link(result, source, target) }
+    }
+  }
 
   tables = dataset.collections.map(collection => fields_of(dataset, collection))
 
   var found = List<Candidate>()
   for at, collection in dataset.collections {
-    for key in distinct_keys(collection) {
+    invariant every candidate in found { is_fit(dataset, candidate, options) }
+    invariant every target: Place {
+      if is_key_in(dataset.collections[..at], target) {
+        has_links_to(dataset, target, options, found)
+      }
+    }
+
+    keys = distinct_keys(collection)
+    for done, key in keys {
+      invariant every candidate in found { is_fit(dataset, candidate, options) }
+      invariant every target: Place {
+        if is_key_in(dataset.collections[..at], target)
+            or target.collection == collection.name and keys[..done].has(target.fields) {
+          has_links_to(dataset, target, options, found)
+        }
+      }
+
       found.append(fits_of_key(dataset, tables, at, key, options))
     }
   }
@@ -65,15 +113,49 @@ fn fits_of_key(
     at < tables.size,
     dataset.collections[at].has_key(key)
   claim every candidate in result { is_fit(dataset, candidate, options) }
+  claim has_links_to(
+    dataset,
+    Place { collection: dataset.collections[at].name, fields: key },
+    options,
+    result,
+  )
 
   parts =
     key.map(name => dataset.collections[at].fields.find(name) else panic("keys were validated"))
+  spec target = Place { collection: dataset.collections[at].name, fields: key }
+  prove every source: Place {
+    if is_enough(dataset, source, target, options) {
+      any fields in tables { is_among(fields, source) }
+    }
+  } by {
+    every_place_is_in_a_table(dataset, tables, source)
+  }
+
+  var found = List<Candidate>()
   if parts is [first, second] {
     pair_key = PairKey.of(dataset, tables[at][first], tables[at][second])
-    tables.flat_map(fields => pairs(dataset, fields, pair_key, options))
+    prove pair_key.place == target
+    for done, fields in tables {
+      invariant every candidate in found { is_fit(dataset, candidate, options) }
+      invariant every each in tables[..done] {
+        has_links_from(dataset, each, target, options, found)
+      }
+
+      found.append(pairs(dataset, fields, pair_key, options))
+    }
   } else {
-    tables.flat_map(fields => singles(dataset, fields, tables[at][parts[0]], options))
+    prove tables[at][parts[0]].place == target
+    for done, fields in tables {
+      invariant every candidate in found { is_fit(dataset, candidate, options) }
+      invariant every each in tables[..done] {
+        has_links_from(dataset, each, target, options, found)
+      }
+
+      found.append(singles(dataset, fields, tables[at][parts[0]], options))
+    }
   }
+
+  found
 }
 
 // Two keys that share most of their values each fit the other, but usually just one refers.
@@ -86,6 +168,15 @@ fn mark_backward(edit found: List<Candidate>) {
       and candidate.evidence.unmarked() == before.evidence.unmarked()
   }
 
+  claim every at, candidate in found {
+    if candidate.evidence.is_backward and not (old found)[at].evidence.is_backward {
+      any other in old found {
+        is_same_link(other.source, other.target, candidate.target, candidate.source)
+          and other.evidence.score() > (old found)[at].evidence.score()
+      }
+    }
+  }
+
   scores = Map.of(found, each => (route(each.source, each.target), each.evidence.score()))
   for edit candidate in found {
     opposite = scores.get(route(candidate.target, candidate.source)) else continue
@@ -94,9 +185,14 @@ fn mark_backward(edit found: List<Candidate>) {
 }
 
 // Identifies a link, whichever of its two fields is written first.
-fn route(source: Place, target: Place) -> (Text, Text, List<(Text, Text)>) {
-  joins = List.filled_by(source.fields.size, at => (source.fields[at], target.fields[at]))
-  (source.collection, target.collection, joins.sorted())
+fn route(source: Place, target: Place) -> (Place, Place) {
+  claim is_same_link(result.0, result.1, source, target)
+
+  if source.fields.is_sorted() { return (source, target) }
+  (
+    Place { ..source, fields: source.fields.reversed() },
+    Place { ..target, fields: target.fields.reversed() },
+  )
 }
 
 fn fields_of(dataset: Dataset, collection: Collection) -> List<Field> {
@@ -145,6 +241,7 @@ fn singles(dataset: Dataset, fields: [Field], key: Field, options: Options) -> L
   proved require key.is_of(dataset), is_table_of(dataset, fields)
   proved require is_key_in(dataset.collections, key.place)
   claim every candidate in result { is_fit(dataset, candidate, options) }
+  claim has_links_from(dataset, fields, key.place, options, result)
 
   fields.filter_map(field => {
     if field.place == key.place { return none }
