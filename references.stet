@@ -83,6 +83,18 @@ pub fn discover(collections: [Collection], options: Options = Options {}) -> Lis
     }
   }
 
+  // However links are weighed, a min_score of 0 finds every exact one.
+  claim if succeeds and options.min_score == 0 {
+    every source: Place {
+      every target: Place {
+        if search.could_link(collections, source, target)
+            and search.is_contained(collections, source, target) {
+          any link in links_in(result) { link.source == source and link.target == target }
+        }
+      }
+    }
+  }
+
   // A score is only halved if the link the other way is weighed higher.
   claim if succeeds {
     every link in links_in(result) {

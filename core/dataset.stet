@@ -2,6 +2,7 @@
 // pair of fields, only compares numbers.
 
 import ./records { Collection, Place, Problem, values_at }
+import ./sweep { Tally }
 
 // A text's position among all the dataset's distinct texts. Two of these fit in an Int.
 type TextId = u32 where it < 1 << 31
@@ -123,6 +124,31 @@ pub fn Dataset.codes_at(self, place: Place) -> List<Int> {
   }
 
   codes
+}
+
+pub fn Dataset.tally_at(self, place: Place) -> Tally {
+  claim @is_tally_of(result, place)
+
+  codes = @codes_at(place)
+
+  // Different codes stand for different values, so counting either gives the same answer.
+  spec rows = values_at(@collections, place)
+  spec width = place.fields.size
+  prove every code in codes { codes.count_of(code) == rows.count_of(@decoded(code, width)) }
+
+  Tally.of(codes)
+}
+
+pub spec fn Dataset.is_tally_of(self, tally: Tally, place: Place) -> Bool {
+  rows = values_at(@collections, place)
+  width = place.fields.size
+  tally.rows == rows.size
+    and (every entry in tally.entries {
+      @is_code(entry.code, width) and entry.rows == rows.count_of(@decoded(entry.code, width)) > 0
+    })
+    and every values in rows {
+      any entry in tally.entries { @decoded(entry.code, width) == values }
+    }
 }
 
 // Splits a code into a part for each field. One code's first part plus another's second is the code

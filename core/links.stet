@@ -75,8 +75,8 @@ pub fn measure(dataset: Dataset, candidate: Candidate) -> Link {
   claim result.is_true_of(dataset.collections)
   claim result.is_exact() == has_no_orphan(dataset.collections, result.source, result.target)
 
-  field = tally_at(dataset, candidate.source)
-  key = tally_at(dataset, candidate.target)
+  field = dataset.tally_at(candidate.source)
+  key = dataset.tally_at(candidate.target)
   orphans = orphans_of(dataset, field, key, candidate.source.fields.size)
   Link {
     source: candidate.source,
@@ -107,31 +107,6 @@ fn orphans_of(dataset: Dataset, field: Tally, key: Tally, width: Size) -> List<O
   sweep.missing_values(field, key).map(entry => {
     Orphan { values: dataset.values_of(entry.code, width), rows: entry.rows }
   })
-}
-
-spec fn is_tally_of(dataset: Dataset, tally: Tally, rows: [List<Text>], width: Int) -> Bool {
-  (every entry in tally.entries {
-    dataset.is_code(entry.code, width)
-      and entry.rows == rows.count_of(dataset.decoded(entry.code, width)) > 0
-  })
-    and every values in rows {
-      any entry in tally.entries { dataset.decoded(entry.code, width) == values }
-    }
-}
-
-fn tally_at(dataset: Dataset, place: Place) -> Tally {
-  claim is_tally_of(dataset, result, values_at(dataset.collections, place), place.fields.size)
-
-  codes = dataset.codes_at(place)
-
-  // Different codes stand for different values, so counting either gives the same answer.
-  spec rows = values_at(dataset.collections, place)
-  spec width = place.fields.size
-  prove every code in codes {
-    codes.count_of(code) == rows.count_of(dataset.decoded(code, width))
-  }
-
-  Tally.of(codes)
 }
 
 fn cardinality_of(field: Tally, key: Tally) -> Cardinality {

@@ -13,7 +13,7 @@ data Half { field: read Field, comparison: Comparison }
 
 fn PairKey.of(dataset: Dataset, first: Field, second: Field) -> PairKey {
   place = joined(first, second)
-  tally = Tally.of(dataset.codes_at(place))
+  tally = dataset.tally_at(place)
   possible = first.tally.entries.size * second.tally.entries.size
   PairKey { first, second, place, is_ragged: tally.entries.size <= possible - possible / 4, tally }
 }
@@ -75,7 +75,7 @@ fn halves(dataset: Dataset, fields: [Field], key_field: Field) -> List<Half> {
   }
 
   claim every field in fields {
-    if compare(dataset, field, key_field) is not none {
+    if share_a_value(field.tally, key_field.tally) {
       any half in result { half.field == field }
     }
   }
@@ -118,6 +118,7 @@ fn try_pair(
   // little.
   if key.best_evidence(first, second).score() < options.min_score { return none }
 
+  proof tallies_show_containment(dataset, source, dataset.tally_at(source), key.place, key.tally)
   evidence = try weigh_pair(dataset, first, second, key, options.min_containment)
   if evidence.score() < options.min_score { return none }
   Candidate { source, target: key.place, evidence }
@@ -132,8 +133,11 @@ fn weigh_pair(
 ) -> Evidence? {
   // So the search loses nothing by skipping a pair whose best score is too little.
   claim if result is some(evidence) { evidence.score() <= key.best_evidence(first, second).score() }
+  claim if is_within(dataset.tally_at(joined(first.field, second.field)), key.tally) {
+    result is not none
+  }
 
-  tally = Tally.of(dataset.codes_at(joined(first.field, second.field)))
+  tally = dataset.tally_at(joined(first.field, second.field))
   matches = sweep.shared_values(tally, key.tally)
   if matches.is_empty() { return none }
 

@@ -41,6 +41,11 @@ pub spec fn could_link(collections: [Collection], source: Place, target: Place) 
     and source != target
 }
 
+// The source has a value, and the target has all its values.
+pub spec fn is_contained(collections: [Collection], source: Place, target: Place) -> Bool {
+  not values_at(collections, source).is_empty() and has_no_orphan(collections, source, target)
+}
+
 // The two fit each other, and the link the other way is weighed higher.
 pub spec fn is_outweighed(
   dataset: Dataset,
@@ -86,8 +91,9 @@ spec fn is_enough(dataset: Dataset, source: Place, target: Place, options: Optio
   opaque
 
   could_link(dataset.collections, source, target)
-    and evidence_for(dataset, source, target, options.min_containment) is some(evidence)
-    and evidence.score() >= options.min_score
+    and (options.min_score == 0 and is_contained(dataset.collections, source, target)
+      or evidence_for(dataset, source, target, options.min_containment) is some(evidence)
+        and evidence.score() >= options.min_score)
 }
 
 spec fn has_link(found: [Candidate], source: Place, target: Place) -> Bool {
@@ -223,8 +229,15 @@ proof fn a_pair_needs_both_halves(
   require first.place.collection == second.place.collection
   claim not is_enough(dataset, first.place, key.place, options)
   claim if is_enough(dataset, pair_of(first, second), key.place, options) {
-    compare(dataset, first, key.first) is not none
-      and compare(dataset, second, key.second) is not none
+    share_a_value(first.tally, key.first.tally) and share_a_value(second.tally, key.second.tally)
+  }
+
+  source = pair_of(first, second)
+  prove first.place == source.part(0) and key.first.place == key.place.part(0)
+  prove second.place == source.part(1) and key.second.place == key.place.part(1)
+  if is_contained(dataset.collections, source, key.place) {
+    halves_share_a_value(dataset, source, key.place, 0, first.tally, key.first.tally)
+    halves_share_a_value(dataset, source, key.place, 1, second.tally, key.second.tally)
   }
 }
 
@@ -239,4 +252,58 @@ proof fn a_pair_is_weighed_as_one(
   require first.field.place.collection == second.field.place.collection
   claim evidence_for(dataset, pair_of(first.field, second.field), key.place, least)
     == weigh_pair(dataset, first, second, key, least)
+}
+
+spec fn share_a_value(field: Tally, key: Tally) -> Bool {
+  any entry in field.entries { key.has(entry.code) }
+}
+
+spec fn is_within(field: Tally, key: Tally) -> Bool {
+  not field.entries.is_empty() and every entry in field.entries { key.has(entry.code) }
+}
+
+proof fn tallies_show_containment(
+  dataset: Dataset,
+  source: Place,
+  field: Tally,
+  target: Place,
+  key: Tally,
+) {
+  require dataset.is_tally_of(field, source), dataset.is_tally_of(key, target)
+  require source.fields.size == target.fields.size
+  claim is_within(field, key) == is_contained(dataset.collections, source, target)
+
+  rows = values_at(dataset.collections, source)
+  prove rows.is_empty() == field.entries.is_empty() by {
+    prove if not rows.is_empty() { rows.has(rows[0]) }
+    prove if not field.entries.is_empty() { field.entries[0].rows > 0 }
+  }
+}
+
+proof fn a_pair_is_made_of_its_halves(collections: [Collection], pair: Place, at: Int) {
+  require pair.fields.size == 2, 0 <= at < 2
+  claim every values in values_at(collections, pair) {
+    values.size == 2 and values_at(collections, pair.part(at)).has([values[at]])
+  }
+}
+
+proof fn halves_share_a_value(
+  dataset: Dataset,
+  source: Place,
+  target: Place,
+  at: Int,
+  field: Tally,
+  key: Tally,
+) {
+  require source.fields.size == 2, target.fields.size == 2, 0 <= at < 2
+  require is_contained(dataset.collections, source, target)
+  require dataset.is_tally_of(field, source.part(at)), dataset.is_tally_of(key, target.part(at))
+  claim share_a_value(field, key)
+
+  a_pair_is_made_of_its_halves(dataset.collections, source, at)
+  a_pair_is_made_of_its_halves(dataset.collections, target, at)
+  values = values_at(dataset.collections, source)[0]
+  prove values_at(dataset.collections, target).has(values)
+  prove values_at(dataset.collections, source.part(at)).has([values[at]])
+  prove values_at(dataset.collections, target.part(at)).has([values[at]])
 }

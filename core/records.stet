@@ -20,6 +20,11 @@ pub spec fn Place.is_same_as(self, other: Place) -> Bool {
   @collection == other.collection and is_permutation(@fields, other.fields)
 }
 
+// One of the place's fields, by itself.
+pub spec fn Place.part(self, at: Int) -> Place {
+  Place { ..self, fields: [@fields.get(at) else ""] }
+}
+
 Place is Shown {
   fn text(self) -> Text {
     if @fields is [field] { return "{@collection}.{field}" }

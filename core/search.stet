@@ -3,11 +3,11 @@
 part pairs, plain
 
 import ./dataset { Dataset, parts_of }
-import ./links { Candidate }
+import ./links { Candidate, has_no_orphan }
 import ./names { Name }
 import ./overlap { Overlap, counts_rows, is_short_run, longest_small_run, nearly_all, shape_of }
 import ./percent { Percent }
-import ./records { Collection, Place, is_key_in, is_place_in }
+import ./records { Collection, Place, is_key_in, is_place_in, values_at }
 import ./scoring { Clue, Evidence, Shape, default_min_score, least_hint }
 import ./sweep { Tally }
 
@@ -42,6 +42,17 @@ pub fn candidates(dataset: Dataset, options: Options) -> List<Candidate> {
   claim every source: Place {
     every target: Place {
       if is_due(dataset, source, target, options) { has_link(result, source, target) }
+    }
+  }
+
+  claim if options.min_score == 0 {
+    every source: Place {
+      every target: Place {
+        if could_link(dataset.collections, source, target)
+            and is_contained(dataset.collections, source, target) {
+          has_link(result, source, target)
+        }
+      }
     }
   }
 
@@ -206,7 +217,9 @@ fn fields_of(dataset: Dataset, collection: Collection) -> List<Field> {
 
 fn Field.at(dataset: Dataset, collection_name: Str, field: Str) -> Field? {
   claim if result is some(found) {
-    found.place.collection == collection_name and found.place.fields == [field]
+    found.place.collection == collection_name
+      and found.place.fields == [field]
+      and dataset.is_tally_of(found.tally, found.place)
   }
 
   collection = try dataset.collections.first_where(each => each.name == collection_name)
@@ -216,7 +229,7 @@ fn Field.at(dataset: Dataset, collection_name: Str, field: Str) -> Field? {
     .filter(key => key.has(field))
     .flat_map(key => key.filter(other => other != field))
 
-  Field { place, name, tally: Tally.of(dataset.codes_at(place)), partners }
+  Field { place, name, tally: dataset.tally_at(place), partners }
 }
 
 // A key that's given twice, even in another order, would otherwise tie with itself.
@@ -243,16 +256,28 @@ fn singles(dataset: Dataset, fields: [Field], key: Field, options: Options) -> L
   claim every candidate in result { is_fit(dataset, candidate, options) }
   claim has_links_from(dataset, fields, key.place, options, result)
 
-  fields.filter_map(field => {
-    if field.place == key.place { return none }
+  fields.filter_map(field => try_single(dataset, field, key, options))
+}
 
-    evidence = try weigh_single(dataset, field, key, options.min_containment)
-    if evidence.score() < options.min_score { return none }
-    some(Candidate { source: field.place, target: key.place, evidence })
-  })
+fn try_single(dataset: Dataset, field: Field, key: Field, options: Options) -> Candidate? {
+  proved require key.is_of(dataset), is_key_in(dataset.collections, key.place)
+  proved require field.is_of(dataset), is_place_in(dataset.collections, field.place)
+  claim if result is some(candidate) { is_fit(dataset, candidate, options) }
+  claim if is_enough(dataset, field.place, key.place, options) {
+    result is some(candidate) and candidate.source == field.place and candidate.target == key.place
+  }
+
+  if field.place == key.place { return none }
+
+  proof tallies_show_containment(dataset, field.place, field.tally, key.place, key.tally)
+  evidence = try weigh_single(dataset, field, key, options.min_containment)
+  if evidence.score() < options.min_score { return none }
+  Candidate { source: field.place, target: key.place, evidence }
 }
 
 fn weigh_single(dataset: Dataset, field: Field, key: Field, min_containment: Percent) -> Evidence? {
+  claim if is_within(field.tally, key.tally) { result is not none }
+
   comparison = try compare(dataset, field, key)
   if not comparison.overlap.fits(min_containment) { return none }
   evidence_from(comparison.overlap, [comparison.clue])
@@ -260,6 +285,11 @@ fn weigh_single(dataset: Dataset, field: Field, key: Field, min_containment: Per
 
 // Returns none if the two have no value in common.
 fn compare(dataset: Dataset, field: Field, key: Field) -> Comparison? {
+  claim (result is not none) == share_a_value(field.tally, key.tally)
+  claim if is_within(field.tally, key.tally) {
+    result is some(comparison) and comparison.overlap.value_share == 100
+  }
+
   matches = sweep.shared_values(field.tally, key.tally)
   if matches.is_empty() { return none }
 

@@ -64,12 +64,16 @@ pub fn shared_values(field: Tally, key: Tally) -> List<Match> {
     }
   }
 
+  claim result.size == field.entries.count(entry => key.has(entry.code))
+
   var matches = List<Match>(), in_field: Size = 0, in_key: Size = 0
   while in_field < field.entries.size and in_key < key.entries.size {
     decreases field.entries.size - in_field + key.entries.size - in_key
     invariant every i in in_field..field.entries.size {
       every k in 0..in_key { key.entries[k].code < field.entries[i].code }
     }
+
+    invariant matches.size == field.entries[..in_field].count(entry => key.has(entry.code))
 
     ours = field.entries[in_field].code
     theirs = key.entries[in_key].code
