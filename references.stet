@@ -118,6 +118,15 @@ pub fn discover(collections: [Collection], options: Options = Options {}) -> Lis
     }
   }
 
+  // And so do flags, short counters and row numbers as the records have them, however they're
+  // judged.
+  claim if succeeds and options.min_score >= scoring.default_min_score {
+    every link in links_in(result) {
+      search.has_hints_for_small_numbers(collections, link.source, link.target, link.evidence.clues)
+        and search.has_names_for_row_numbers(Dataset.of(collections), link.source, link.target)
+    }
+  }
+
   // A proposal has every link of its field. None beats those in `links`, and any that ties is
   // there.
   claim if succeeds {

@@ -2,6 +2,7 @@
 // pair of fields, only compares numbers.
 
 import ./records { Collection, Place, Problem, values_at }
+import ./small_numbers { is_number, number_in }
 import ./sweep { Tally }
 
 // A text's position among all the dataset's distinct texts. Two of these fit in an Int.
@@ -17,13 +18,23 @@ pub type Dataset {
   columns: List<List<Column>>,
 }
   claim records.are_valid(@collections)
-  claim has_no_repeats(@texts)
+  claim has_no_repeats(@texts) and numbers_rise(@texts)
   claim @columns.size == @collections.size
   claim every at in 0..@columns.size { are_columns_of(@collections[at], @columns[at], @texts) }
 
 spec fn has_no_repeats(texts: [Str]) -> Bool {
   every j in 0..texts.size {
     every i in 0..j { texts[i] != texts[j] }
+  }
+}
+
+spec fn numbers_rise(texts: [Str]) -> Bool {
+  every j in 0..texts.size {
+    every i in 0..j {
+      if texts[j].to_int() is some(later) {
+        texts[i].to_int() is some(earlier) and earlier <= later
+      }
+    }
   }
 }
 
@@ -73,7 +84,7 @@ pub fn Dataset.of(collections: [Collection]) -> Dataset fails Problem {
 
 // Whole numbers come first, by their value, and then the other texts.
 fn distinct_texts(collections: [Collection]) -> List<Str> {
-  claim has_no_repeats(result)
+  claim has_no_repeats(result) and numbers_rise(result)
 
   var seen = Set<Str>()
   for collection in collections {
@@ -142,7 +153,7 @@ pub fn Dataset.tally_at(self, place: Place) -> Tally {
 pub spec fn Dataset.is_tally_of(self, tally: Tally, place: Place) -> Bool {
   rows = values_at(@collections, place)
   width = place.fields.size
-  tally.rows == rows.size
+  tally.entries.size <= tally.rows == rows.size
     and (every entry in tally.entries {
       @is_code(entry.code, width) and entry.rows == rows.count_of(@decoded(entry.code, width)) > 0
     })
@@ -156,7 +167,11 @@ pub spec fn Dataset.is_tally_of(self, tally: Tally, place: Place) -> Bool {
 pub fn parts_of(code: Int) -> (Int, Int) { (code - code % first_weight, code % first_weight) }
 
 // Returns the text of a code's first field.
-pub fn Dataset.text_of(self, code: Int) -> Str { @texts[code / first_weight] }
+pub fn Dataset.text_of(self, code: Int) -> Str {
+  claim if @is_code(code, 1) { @decoded(code, 1) == [result] }
+
+  @texts[code / first_weight]
+}
 
 // Returns the texts that a code stands for, given how many fields it was made from.
 pub fn Dataset.values_of(self, code: Int, width: Size) -> List<Text> {
@@ -183,4 +198,10 @@ pub spec fn Dataset.are_codes_of(self, rows: [List<Text>], codes: [Int], width: 
   codes.size == rows.size and every at in 0..codes.size {
     @is_code(codes[at], width) and @decoded(codes[at], width) == rows[at]
   }
+}
+
+pub proof fn codes_rise_with_numbers(dataset: Dataset, low: Int, high: Int) {
+  require dataset.is_code(low, 1), dataset.is_code(high, 1), low <= high
+  require is_number(dataset.decoded(high, 1))
+  claim number_in(dataset.decoded(low, 1)) <= number_in(dataset.decoded(high, 1))
 }

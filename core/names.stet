@@ -37,6 +37,8 @@ pub type Name {
 
 // `is_key` says whether the field, by itself, is one of its collection's keys.
 pub fn Name.of(collection: Str, field: Str, is_key: Bool) -> Name {
+  claim result.is_key == is_key
+
   words = words_of(field)
   collection_words = words_of(collection)
   is_reference = words.any(word => reference_words.has(word))

@@ -1,9 +1,11 @@
 // How a field's values lie among a key's: how many are there, where they are, and what they look
 // like.
 
-import ./dataset { Dataset }
+import ./dataset { Dataset, codes_rise_with_numbers }
 import ./percent { Percent, share }
+import ./records { Place, values_at }
 import ./scoring { Shape }
+import ./small_numbers { has_no_gap, is_number, number_in }
 import ./sweep { Match, Tally }
 
 const band_count = 10
@@ -64,6 +66,15 @@ fn spread_of(matches: [Match], key_size: Size) -> Percent {
 
 // Judges a single field by the values that it shares with a key.
 pub fn shape_of(dataset: Dataset, field: Tally, matches: [Match], overlap: Overlap) -> Shape {
+  claim every place: Place {
+    if is_field(dataset, field, place)
+        and small_numbers.is_flag(values_at(dataset.collections, place)) {
+      result == :flag
+    }
+  } by {
+    a_flag_has_two_entries(dataset, field, place)
+  }
+
   if field.entries.size <= 2 and field.entries.all(entry => is_flag(dataset.text_of(entry.code))) {
     return :flag
   }
@@ -93,6 +104,17 @@ pub fn shape_of(dataset: Dataset, field: Tally, matches: [Match], overlap: Overl
 // Returns true if the shared values look like ratings or months. They may have gaps, where the key
 // lacks one or no row has it, which can make them look ordinary.
 pub fn is_short_run(dataset: Dataset, field: Tally, matches: [Match]) -> Bool {
+  claim every place: Place {
+    if is_field(dataset, field, place)
+        and small_numbers.is_short_counter(values_at(dataset.collections, place))
+        and not matches.is_empty()
+        and matches[0].in_field <= matches[matches.size - 1].in_field < field.entries.size {
+      result
+    }
+  } by {
+    entries_count_up(dataset, field, place, matches[0].in_field, matches[matches.size - 1].in_field)
+  }
+
   (first, last) = (matches[0], matches[matches.size - 1])
   lowest = matched_text(dataset, field, first).to_int() else return false
   highest = matched_text(dataset, field, last).to_int() else return false
@@ -103,6 +125,17 @@ pub fn is_short_run(dataset: Dataset, field: Tally, matches: [Match]) -> Bool {
 // Returns true if a key's values look like row numbers. They may have gaps where rows were deleted,
 // and a few repeats, either of which can make the values that it shares with another look ordinary.
 pub fn counts_rows(dataset: Dataset, key: Tally) -> Bool {
+  claim every place: Place {
+    if is_field(dataset, key, place)
+        and key.rows > 0
+        and small_numbers.are_row_numbers(values_at(dataset.collections, place)) {
+      result
+    }
+  } by {
+    each_row_has_an_entry(dataset, key, place)
+    entries_count_up(dataset, key, place, 0, key.entries.size - 1)
+  }
+
   if key.entries.is_empty() { return false }
 
   // Numbers sort first, so if the last value is one, they all are.
@@ -120,4 +153,70 @@ fn matched_text(dataset: Dataset, field: Tally, found: Match) -> Str {
 
 fn matched_number(dataset: Dataset, field: Tally, found: Match) -> i128 {
   matched_text(dataset, field, found).to_int() else panic("numbers sort before other texts")
+}
+
+pub spec fn is_field(dataset: Dataset, tally: Tally, place: Place) -> Bool {
+  place.fields.size == 1 and dataset.is_tally_of(tally, place)
+}
+
+spec fn values_of(dataset: Dataset, tally: Tally, at: Int) -> List<Text> {
+  entry = tally.entries.get(at) else return []
+  dataset.decoded(entry.code, 1)
+}
+
+proof fn a_flag_has_two_entries(dataset: Dataset, tally: Tally, place: Place) {
+  require is_field(dataset, tally, place),
+    small_numbers.is_flag(values_at(dataset.collections, place))
+  claim tally.entries.size <= 2
+
+  if tally.entries.size > 2 {
+    rows = values_at(dataset.collections, place)
+    (a, b, c) =
+      (values_of(dataset, tally, 0), values_of(dataset, tally, 1), values_of(dataset, tally, 2))
+    prove rows.has(a) and rows.has(b) and rows.has(c)
+    prove a != b and b != c and a != c
+  }
+}
+
+proof fn each_row_has_an_entry(dataset: Dataset, tally: Tally, place: Place) {
+  require is_field(dataset, tally, place),
+    values_at(dataset.collections, place).all_distinct(values => values)
+  claim tally.rows <= tally.entries.size
+
+  pigeonhole(
+    values_at(dataset.collections, place),
+    values => values,
+    tally.entries.map(entry => dataset.decoded(entry.code, 1)),
+  )
+}
+
+// Where there's no gap, a number is at most one more than the one before it.
+proof fn entries_count_up(dataset: Dataset, tally: Tally, place: Place, first: Int, last: Int) {
+  require is_field(dataset, tally, place), has_no_gap(values_at(dataset.collections, place))
+  require 0 <= first <= last < tally.entries.size
+  claim number_in(values_of(dataset, tally, last)) - number_in(values_of(dataset, tally, first))
+    <= last - first
+  decreases last - first
+
+  if first < last {
+    entries_count_up(dataset, tally, place, first, last - 1)
+    rows = values_at(dataset.collections, place)
+    (before, after) = (values_of(dataset, tally, last - 1), values_of(dataset, tally, last))
+    prove rows.has(before) and rows.has(after)
+    prove every at, entry in tally.entries {
+      number = number_in(dataset.decoded(entry.code, 1))
+      number <= number_in(before) or number >= number_in(after)
+    } by {
+      prove rows.has(dataset.decoded(entry.code, 1))
+      if at < last {
+        codes_rise_with_numbers(dataset, entry.code, tally.entries[last - 1].code)
+      } else {
+        codes_rise_with_numbers(dataset, tally.entries[last].code, entry.code)
+      }
+    }
+
+    prove every values in rows {
+      number_in(values) <= number_in(before) or number_in(values) >= number_in(after)
+    }
+  }
 }

@@ -137,7 +137,24 @@ fn weigh_pair(
     result is not none
   }
 
-  tally = dataset.tally_at(joined(first.field, second.field))
+  claim if joined(first.field, second.field).fields.size == 2
+      and key.is_tally_in(dataset)
+      and result is some(evidence) {
+    is_telling =
+      is_large_exact_pair(dataset.collections, joined(first.field, second.field), key.place)
+    evidence.clues is [one, other]
+      and first.comparison.is_kept_in(one, is_telling)
+      and second.comparison.is_kept_in(other, is_telling)
+  }
+
+  source = joined(first.field, second.field)
+  tally = dataset.tally_at(source)
+  prove if source.fields.size == 2 and key.is_tally_in(dataset) {
+    is_within(tally, key.tally) == is_contained(dataset.collections, source, key.place)
+  } by {
+    tallies_show_containment(dataset, source, tally, key.place, key.tally)
+  }
+
   matches = sweep.shared_values(tally, key.tally)
   if matches.is_empty() { return none }
 

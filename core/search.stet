@@ -5,10 +5,13 @@ part pairs, plain
 import ./dataset { Dataset, parts_of }
 import ./links { Candidate, has_no_orphan }
 import ./names { Name }
-import ./overlap { Overlap, counts_rows, is_short_run, longest_small_run, nearly_all, shape_of }
+import ./overlap {
+  Overlap, counts_rows, is_field, is_short_run, longest_small_run, nearly_all, shape_of,
+}
 import ./percent { Percent }
 import ./records { Collection, Place, is_key_in, is_place_in, values_at }
 import ./scoring { Clue, Evidence, Shape, default_min_score, least_hint }
+import ./small_numbers { are_row_numbers, is_flag, is_short_counter }
 import ./sweep { Tally }
 
 pub data Options {
@@ -54,6 +57,18 @@ pub fn candidates(dataset: Dataset, options: Options) -> List<Candidate> {
         }
       }
     }
+  }
+
+  claim every candidate in result {
+    if options.min_score >= default_min_score {
+      has_hints_for_small_numbers(
+        dataset.collections, candidate.source, candidate.target, candidate.evidence.clues,
+      ) and has_names_for_row_numbers(dataset, candidate.source, candidate.target)
+    }
+  } by {
+    weighing_discounts_small_numbers(
+      dataset, candidate.source, candidate.target, options.min_containment,
+    )
   }
 
   var found = fits(dataset, options)
@@ -220,6 +235,7 @@ fn Field.at(dataset: Dataset, collection_name: Str, field: Str) -> Field? {
     found.place.collection == collection_name
       and found.place.fields == [field]
       and dataset.is_tally_of(found.tally, found.place)
+      and (found.name.is_key or not is_key_in(dataset.collections, found.place))
   }
 
   collection = try dataset.collections.first_where(each => each.name == collection_name)
@@ -288,6 +304,10 @@ fn compare(dataset: Dataset, field: Field, key: Field) -> Comparison? {
   claim (result is not none) == share_a_value(field.tally, key.tally)
   claim if is_within(field.tally, key.tally) {
     result is some(comparison) and comparison.overlap.value_share == 100
+  }
+
+  claim if is_field(dataset, field.tally, field.place) and result is some(comparison) {
+    comparison.discounts(dataset, field, key)
   }
 
   matches = sweep.shared_values(field.tally, key.tally)

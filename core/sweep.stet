@@ -22,7 +22,7 @@ pub spec fn Tally.has(self, code: Int) -> Bool {
 }
 
 pub fn Tally.of(take codes: List<Int>) -> Tally {
-  claim result.rows == old codes.size
+  claim result.entries.size <= result.rows == old codes.size
   claim every code in old codes { result.has(code) }
   claim every entry in result.entries { entry.rows == (old codes).count_of(entry.code) > 0 }
 
@@ -64,6 +64,7 @@ pub fn shared_values(field: Tally, key: Tally) -> List<Match> {
     }
   }
 
+  claim if not result.is_empty() { result[0].in_field <= result[result.size - 1].in_field }
   claim result.size == field.entries.count(entry => key.has(entry.code))
 
   var matches = List<Match>(), in_field: Size = 0, in_key: Size = 0
