@@ -72,6 +72,11 @@ pub fn discover(collections: [Collection], options: Options = Options {}) -> Lis
     }
   }
 
+  // A proposal has every link of its field, and `links` has just those with the top score.
+  claim if succeeds {
+    every proposal in result { proposal.shows_the_best_of(links_in(result)) }
+  }
+
   // No link that meets the options is left out, so nor is any that ties with one that's shown.
   claim if succeeds {
     every source: Place {
@@ -118,19 +123,12 @@ pub fn discover(collections: [Collection], options: Options = Options {}) -> Lis
     }
   }
 
-  // And so do flags, short counters and row numbers as the records have them, however they're
-  // judged.
+  // So does one whose values really are a flag, a short counter or row numbers.
   claim if succeeds and options.min_score >= scoring.default_min_score {
     every link in links_in(result) {
       search.has_hints_for_small_numbers(collections, link.source, link.target, link.evidence.clues)
         and search.has_names_for_row_numbers(Dataset.of(collections), link.source, link.target)
     }
-  }
-
-  // A proposal has every link of its field. None beats those in `links`, and any that ties is
-  // there.
-  claim if succeeds {
-    every proposal in result { proposal.shows_the_best_of(links_in(result)) }
   }
 
   dataset = Dataset.of(collections)

@@ -1,6 +1,6 @@
 // Tries fields against keys, and returns the candidates that score well enough.
 
-part pairs, plain
+part pairs, plain, proofs/discounting, proofs/finding
 
 import ./dataset { Dataset, parts_of }
 import ./links { Candidate, has_no_orphan }
