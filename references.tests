@@ -115,6 +115,12 @@ test "the options widen or narrow the search" {
   expect found(collections, Options { min_containment: 76 }).is_empty()
 }
 
+test "by default, half of a field has to be in the key" {
+  (rows, is_found) = each((100, true), (101, false))
+  collections = [collection("a", "user_id", numbers(1, rows)), ids("users", 50)]
+  expect found(collections, Options { min_score: 0 }).has("a.user_id -> users.id") == is_found
+}
+
 test "nothing is proposed without a value in common" {
   anything = Options { min_score: 0, min_containment: 0 }
   expect found([], anything).is_empty()

@@ -1,7 +1,7 @@
 // Compares the package, on random collections, with a slow model that looks at rows directly.
 
 import random
-import references { Collection, Link, Options, Percent, Place, Proposal, Row }
+import references { Collection, Evidence, Link, Options, Percent, Place, Proposal, Row }
 
 const field_names: List<Text> = ["id", "user_id", "line_no", "x"]
 const odd_values: List<Text> = ["", "01", "-1", "a", "ab", "true"]
@@ -112,6 +112,58 @@ test "each link's orphans and cardinality are those of the rows" (seed: u32) {
   }
 }
 
+// Whole numbers come first, by their value, and then the other texts.
+fn sort_key(values: [Text]) -> List<(Int, Int, Text)> {
+  values.map(text => if text.to_int() is some(n) { (0, n, text) } else { (1, 0, text) })
+}
+
+// Each tenth of the sorted key earns the lesser of its share of the key and of the shared values.
+fn expected_spread(key: [List<Text>], shared: Set<List<Text>>) -> Int {
+  in_order = Set.of(key).keys().sorted_by(values => sort_key(values))
+  (size, bands) = (in_order.size, min(10, in_order.size))
+  var credit = 0
+  for at in 0..bands {
+    band = in_order[at * size / bands..(at + 1) * size / bands]
+    credit += min(band.size * shared.size, band.count(values => shared.has(values)) * size)
+  }
+
+  100 * credit / (size * shared.size)
+}
+
+test "each link's containment, coverage and spread are those of the rows" (seed: u32) {
+  collections = world(seed)
+  anything = Options { min_score: 0, min_containment: 0 }
+  for link in all_links(references.discover(collections, anything)) {
+    rows = values_at(collections, link.source)
+    key = values_at(collections, link.target)
+    found = rows.filter(values => key.has(values))
+    shared = Set.of(found)
+    expect link.evidence.containment
+      == (100 * found.size / rows.size + 100 * shared.size / Set.of(rows).size) / 2
+
+    expect link.evidence.coverage == 100 * shared.size / Set.of(key).size
+    expect link.evidence.spread == expected_spread(key, shared)
+  }
+}
+
+fn joins(source: Place, target: Place) -> Set<Text> {
+  Set.of(List.filled_by(source.fields.size, at => {
+    "{source.collection}.{source.fields[at]} = {target.collection}.{target.fields[at]}"
+  }))
+}
+
+fn forward_score(link: Link) -> Int { Evidence { ..link.evidence, is_backward: false }.score() }
+
+test "a link is backward just when its opposite would score more" (seed: u32) {
+  links = all_links(references.discover(world(seed), Options { min_score: 0 }))
+  routes = links.map(link => joins(link.source, link.target))
+  for link in links {
+    opposite = routes.find(joins(link.target, link.source))
+    expect link.evidence.is_backward
+      == (opposite is some(at) and forward_score(links[at]) > forward_score(link))
+  }
+}
+
 test "a proposal has all of one field's targets, and its best ones tie" (seed: u32) {
   proposals = references.discover(world(seed), Options { min_score: 0 })
   links = all_links(proposals)
@@ -122,6 +174,7 @@ test "a proposal has all of one field's targets, and its best ones tie" (seed: u
     expect proposal.links == rivals.filter(link => rivals.all(other => other.score <= link.score))
     expect proposal.links + proposal.runners_up == rivals
     expect rivals.map(link => -link.score).is_sorted()
+    expect proposal.is_ambiguous() == (rivals.get(1)?.score == rivals[0].score)
   }
 }
 
@@ -154,6 +207,27 @@ test "the order of collections, fields and rows changes nothing" (seed: u32) {
 
   options = Options { min_score: 0 }
   expect references.discover(reordered, options) == references.discover(collections, options)
+}
+
+test "nor does shuffling them, or the keys, with any options" (seed: u32, options: Options) {
+  // A key that's given twice counts in the order it was first given, so this gives each just once.
+  var collections = world(seed)
+  for edit collection in collections {
+    collection.keys = collection.keys.group_by(key => key.sorted()).map((_, keys) => keys[0])
+  }
+
+  var rng = random.new(seed), shuffled = copy collections
+  rng.shuffle(edit shuffled)
+  for edit collection in shuffled {
+    var order = List.filled_by(field_names.size, at => at)
+    rng.shuffle(edit order)
+    collection.fields = order.map(at => collection.fields[at])
+    collection.rows = collection.rows.map(row => order.map(at => row[at]))
+    rng.shuffle(edit collection.rows)
+    rng.shuffle(edit collection.keys)
+  }
+
+  expect references.discover(shuffled, options) == references.discover(collections, options)
 }
 
 test "any collections are either refused or searched" (collections: List<Collection>) {
