@@ -68,6 +68,28 @@ test similarity {
   "order_lines.line_no", "product_lines.id"      => 0
 }
 
+test "a name that measures a collection doesn't suggest it" {
+  word =
+    each("count", "total", "sum", "qty", "quantity", "amount", "is", "has", "n", "no", "number")
+  expect similarity("users.{word}_orders", "orders.id") == 0
+}
+
+test "each word such as id is a hint, and a word such as table is left aside" {
+  expect similarity(
+    "orders.owner_{each("id", "fk", "ref", "key", "uuid", "guid", "by")}",
+    "users.id",
+  ) == 30
+  expect similarity(
+    "orders.user",
+    "{each("tbl", "table", "dim", "master", "data", "export")}_users.id",
+  ) == 100
+}
+
+test "an abbreviation has at least three letters" {
+  expect similarity("staff.dpt_id", "departments.id") == 75
+  expect similarity("staff.dp_id", "departments.id") == 30
+}
+
 fn suggests(field: Str, key: Str) -> Bool { name_of(field).suggests_collection_of(name_of(key)) }
 
 test suggests {

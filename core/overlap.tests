@@ -39,6 +39,7 @@ test "two short values are a flag" {
   expect shape(twice(["0", "1"]), numbers(0, 50)) == :flag
   expect shape(["Y", "N"], ["M", "N", "Y"]) == :flag
   expect shape(["TRUE", "false"], ["TRUE", "false"]) == :flag
+  expect shape(["-1", ""], ["-1", ""]) == :flag
   expect shape(["US", "CA"], ["CA", "MX", "US"]) == :distinctive
 }
 
@@ -49,6 +50,13 @@ test "ratings, ages and a collection's own ids are counters" {
   expect shape(numbers(1, 100), numbers(1, 100)) == :counter
   expect shape(numbers(1, 100, step: 2), numbers(1, 100)) == :counter
   expect shape(twice(["001", "002", "003"]), ["001", "002", "003", "004"]) == :counter
+}
+
+test "a run may lack a tenth of its numbers, and is short up to 31" {
+  expect shape(twice(numbers(1, 44) + ["50"]), numbers(1, 200)) == :counter
+  expect shape(twice(numbers(1, 43) + ["50"]), numbers(1, 200)) == :ordinary
+  expect shape(twice(numbers(1, 31)), numbers(1, 31)) == :counter
+  expect shape(twice(numbers(1, 32)), numbers(1, 32)) == :ordinary
 }
 
 fn are_ratings(values: [Text], key_values: [Text]) -> Bool {
@@ -98,4 +106,11 @@ test "texts, and numbers from a sparse key, are distinctive" {
 
   extremes: List<Text> = ["{Int.min_value()}", "{Int.max_value()}"]
   expect shape(extremes, extremes) == :distinctive
+}
+
+test "a key is sparse if it has at most a quarter of a range of more than 100" {
+  expect shape(["1", "50", "101"], ["1", "50", "101"]) == :distinctive
+  expect shape(["1", "50", "100"], ["1", "50", "100"]) == :ordinary
+  expect shape(["1", "200"], numbers(1, 49) + ["200"]) == :distinctive
+  expect shape(["1", "200"], numbers(1, 50) + ["200"]) == :ordinary
 }

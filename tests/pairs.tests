@@ -1,7 +1,7 @@
 // Flags, counters and row numbers as half of a two-field link.
 
 import random
-import references { Collection }
+import references { Collection, Options, Shape }
 import ./exports {
   Column, all_links, collection_styles, column, key_styles, keyed, numbered, one_of, row_numbers,
 }
@@ -74,6 +74,54 @@ test "a nameless flag is half of a link once five of its pairs should have falle
   expect shown_pairs([revisions(100, 50), views("c2", 100, 9)]) == []
   expect shown_pairs([revisions(100, 50), views("c2", 100, 10)])
     == ["views.(document_id, c2) -> revisions.(document_id, revision): score 85, one to one, exact"]
+}
+
+// How the link from (document_id, c2) to the key judges c2.
+fn shape_of_c2(key: Collection, source: Collection) -> Shape? {
+  links = all_links([key, source], Options { min_score: 0 })
+  link = try links.first_where(link => "{link.source}" == "views.(document_id, c2)")
+  link.evidence.clues[1].shape
+}
+
+// Adds a row for each of the first `documents`.
+fn with_number(take collection: Collection, number: Int, documents: Int) -> Collection {
+  for document in 1..=documents { collection.rows.push(["{document}", "{number}"]) }
+  collection
+}
+
+test "a flag stays one unless a quarter of the key's pairs are gaps" {
+  expect shape_of_c2(revisions(100, 50), views("c2", 100, 20)) == :distinctive
+  expect shape_of_c2(revisions(100, 51), views("c2", 100, 20)) == :flag
+}
+
+test "a flag stays one unless more than 31 pairs all avoid the gaps" {
+  expect shape_of_c2(revisions(100, 16), views("c2", 32, 16)) == :distinctive
+  expect shape_of_c2(revisions(100, 16), views("c2", 31, 16)) == :flag
+  expect shape_of_c2(revisions(100, 16), views("c2", 100, 17)) == :flag
+}
+
+test "a flag stays one if the key's numbers go higher than its own" {
+  expect shape_of_c2(with_number(revisions(100, 50), 2, 1), views("c2", 100, 20)) == :flag
+}
+
+test "a flag stays one if the pair is its collection's own key" {
+  var source = views("c2", 100, 20)
+  source.fields.push("viewer")
+  for edit row in source.rows { row.push("ada") }
+
+  source.keys = [["c2", "viewer"]]
+  expect shape_of_c2(revisions(100, 50), source) == :distinctive
+  source.keys = [["c2", "document_id"]]
+  expect shape_of_c2(revisions(100, 50), source) == :flag
+}
+
+test "a document that's in two pairs is twice as likely to be shuffled into a gap" {
+  key = with_number(revisions(100, 100), 2, 20)
+  source = with_number(views("c2", 100, 0), 1, 100)
+
+  // 160 of the pairs have a document with no revision 2, and 160 * 7 / 207 is just over five.
+  expect shape_of_c2(key, with_number(source, 2, 7)) == :distinctive
+  expect shape_of_c2(key, with_number(source, 2, 6)) == :counter
 }
 
 // A field that seldom changes lets row numbers avoid the gaps of another collection's key.

@@ -1,7 +1,7 @@
 // When a name may turn a flag, a counter or a row number into a link, and when it may not.
 
 import random
-import references { Collection, Link, Options }
+import references { Clue, Collection, Link, Options, Shape }
 import ./exports {
   Column, all_links, collection_styles, column, key_styles, keyed, numbered, one_of, row_numbers,
   shown,
@@ -109,6 +109,15 @@ test "row numbers link nothing though some rows were deleted, or one is repeated
 
   patients = keyed("patients", [column("row_id", 101, i => min(i, 100))])
   expect shown([patients, numbered("invoices", "row_id", 100)]) == []
+}
+
+test "a key gets no help from a shared name if it's a flag, or counts apart from a last row" {
+  (text, shape) = each(("Y\nN\n", Shape.flag), ("1\n2\n3\n4\ntotal\n", Shape.counter))
+  collections =
+    ["wards", "drugs"].map(name => references.read_csv(name, "row_id\n{text}", [["row_id"]]))
+  expect shown(collections) == []
+  expect all_links(collections, Options { min_score: 0 })[0].evidence.clues
+    == [Clue { name_similarity: 0, shape }]
 }
 
 test "counting keys that only share a name are linked once min_score is lowered" {
