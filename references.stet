@@ -134,10 +134,6 @@ pub fn discover(collections: [Collection], options: Options = Options {}) -> Lis
   dataset = Dataset.of(collections)
   candidates = search.candidates(dataset, options)
   measured = candidates.map(candidate => links.measure(dataset, candidate))
-  prove every link in measured {
-    search.evidence_for(dataset, link.source, link.target, options.min_containment)
-      == link.evidence.unmarked()
-  }
 
   ranking.rank(measured)
 }

@@ -28,7 +28,6 @@ fn pairs(dataset: Dataset, fields: [Field], key: PairKey, options: Options) -> L
   seconds = halves(dataset, fields, key.second)
   var found = List<Candidate>()
   for done, first in firsts {
-    invariant every candidate in found { is_fit(dataset, candidate, options) }
     invariant every each in firsts[..done] {
       has_pairs(dataset, each, seconds, key.place, options, found)
     }

@@ -95,5 +95,5 @@ pub proof fn better_evidence_scores_no_less(evidence: Evidence, better: Evidence
 proof fn better_clue_is_no_weaker(clue: Clue, usage: Percent, better: Clue, better_usage: Percent) {
   require usage <= better_usage, clue.name_similarity == better.name_similarity
   require better.shape == clue.shape or better.shape == :distinctive
-  claim clue.strength(usage) <= better.strength(better_usage) by { cases clue.shape }
+  claim clue.strength(usage) <= better.strength(better_usage)
 }

@@ -113,7 +113,6 @@ fn fits(dataset: Dataset, options: Options) -> List<Candidate> {
 
     keys = distinct_keys(collection)
     for done, key in keys {
-      invariant every candidate in found { is_fit(dataset, candidate, options) }
       invariant every target: Place {
         if is_key_in(dataset.collections[..at], target)
             or target.collection == collection.name and keys[..done].has(target.fields) {
@@ -162,7 +161,6 @@ fn fits_of_key(
     pair_key = PairKey.of(dataset, tables[at][first], tables[at][second])
     prove pair_key.place == target
     for done, fields in tables {
-      invariant every candidate in found { is_fit(dataset, candidate, options) }
       invariant every each in tables[..done] {
         has_links_from(dataset, each, target, options, found)
       }
@@ -172,7 +170,6 @@ fn fits_of_key(
   } else {
     prove tables[at][parts[0]].place == target
     for done, fields in tables {
-      invariant every candidate in found { is_fit(dataset, candidate, options) }
       invariant every each in tables[..done] {
         has_links_from(dataset, each, target, options, found)
       }

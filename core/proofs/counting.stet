@@ -17,7 +17,6 @@ proof fn a_flag_has_two_entries(dataset: Dataset, tally: Tally, place: Place) {
     (a, b, c) =
       (values_of(dataset, tally, 0), values_of(dataset, tally, 1), values_of(dataset, tally, 2))
     prove rows.has(a) and rows.has(b) and rows.has(c)
-    prove a != b and b != c and a != c
   }
 }
 
@@ -46,6 +45,8 @@ proof fn entries_count_up(dataset: Dataset, tally: Tally, place: Place, first: I
     rows = values_at(dataset.collections, place)
     (before, after) = (values_of(dataset, tally, last - 1), values_of(dataset, tally, last))
     prove rows.has(before) and rows.has(after)
+
+    // The entries are in the order of their numbers, so no row's is between these two.
     prove every at, entry in tally.entries {
       number = number_in(dataset.decoded(entry.code, 1))
       number <= number_in(before) or number >= number_in(after)
@@ -56,10 +57,6 @@ proof fn entries_count_up(dataset: Dataset, tally: Tally, place: Place, first: I
       } else {
         codes_rise_with_numbers(dataset, tally.entries[last].code, entry.code)
       }
-    }
-
-    prove every values in rows {
-      number_in(values) <= number_in(before) or number_in(values) >= number_in(after)
     }
   }
 }

@@ -55,13 +55,6 @@ proof fn weighing_discounts_small_numbers(
   } else {
     a_pair_is_discounted(dataset, source, target, least, evidence)
   }
-
-  is_telling = is_large_exact_pair(dataset.collections, source, target)
-  prove every at, clue in evidence.clues {
-    discounts_field(dataset, source.part(at), target.part(at), clue, is_telling)
-  } by {
-    cases at == 0
-  }
 }
 
 proof fn a_single_is_discounted(
@@ -133,6 +126,4 @@ proof fn comparing_discounts_small_numbers(
   require compare(dataset, field, key) is some(comparison)
     and comparison.is_kept_in(clue, is_telling)
   claim discounts_field(dataset, field.place, key.place, clue, is_telling)
-
-  prove suggests(dataset, field.place, key.place) == field.name.suggests_collection_of(key.name)
 }

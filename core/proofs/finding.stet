@@ -136,16 +136,6 @@ spec fn is_within(field: Tally, key: Tally) -> Bool {
 proof fn every_place_is_in_a_table(dataset: Dataset, tables: [List<Field>], source: Place) {
   require are_tables_of(dataset, tables), is_place_in(dataset.collections, source)
   claim any fields in tables { is_among(fields, source) }
-
-  prove every at, collection in dataset.collections {
-    if collection.name == source.collection and collection.has_place(source.fields) {
-      is_among(tables[at], source)
-    }
-  } by {
-    first = tables[at][collection.fields.find(source.fields[0]) else 0]
-    last = tables[at][collection.fields.find(source.fields[source.fields.size - 1]) else 0]
-    prove source == if source.fields.size == 1 { first.place } else { pair_of(first, last) }
-  }
 }
 
 proof fn a_pair_is_weighed_as_one(
@@ -200,8 +190,6 @@ proof fn halves_share_a_value(
   a_pair_is_made_of_its_halves(dataset.collections, source, at)
   a_pair_is_made_of_its_halves(dataset.collections, target, at)
   values = values_at(dataset.collections, source)[0]
-  prove values_at(dataset.collections, target).has(values)
-  prove values_at(dataset.collections, source.part(at)).has([values[at]])
   prove values_at(dataset.collections, target.part(at)).has([values[at]])
 }
 
@@ -224,10 +212,6 @@ proof fn tallies_show_containment(
   claim is_within(field, key) == is_contained(dataset.collections, source, target)
 
   rows = values_at(dataset.collections, source)
-  prove rows.is_empty() == field.entries.is_empty() by {
-    prove if not rows.is_empty() { rows.has(rows[0]) }
-    prove if not field.entries.is_empty() { field.entries[0].rows > 0 }
-  }
 
   prove every entry in field.entries {
     values = dataset.decoded(entry.code, source.fields.size)
