@@ -3,7 +3,7 @@
 ## Open questions
 - **Is a rating still a "simple counter" if some of its numbers are missing?** Yes, if those that it shares with the key lie within a range of 31, it fills at least half of that range, and its name gives no hint. So a real link to most of a few small ids is missed without a hint, as a link to all of them already was.
 - **May a flag or a counter whose name gives no hint be half of a link?** Only if more than its numbers say so. A quarter of the pairs that the key's values could make have to be missing from it, and the link has to avoid all those gaps, with more than 31 distinct pairs. The field has to use nine tenths of its half of the key. And at least five pairs have to fall into the gaps, on average, if their halves are shuffled.
-- **Is one word in common with the target enough for a rating to be half of a link?** No. `store_rating` isn't linked to stores alone, so (tenant_id, store_rating) isn't either. A real pair with such a name, as (order_id, order_line_seq) may be, then has to avoid the key's gaps, or needs a lower `min_score`.
+- **Is one word in common with the target enough for a rating to be half of a link?** No. By itself, `store_rating` isn't linked to stores, so (tenant_id, store_rating) isn't either. A real pair with such a name, as (order_id, order_line_seq) may be, then has to avoid the key's gaps, or needs a lower `min_score`.
 - **Which words of a two-field key are left aside after a word such as manager?** Just those of the field that's being compared. So against (firm, id), `manager_firm` suggests `firm`, and not `id`.
 - **Does part of a collection's name suggest it, for a counting key?** Only its last word does, which says what it holds. So `user_id` suggests auth_users, and not user_settings. If both collections end in the same word, as order_lines and invoice_lines do, it takes the whole name. And a key that's named for its own collection, as order_items.order_item_id is, doesn't suggest orders.
 - **Are row numbers still a counter if they have gaps or repeats?** Yes, if they fill at least half their range, and no more than about a tenth are repeats. Against a collection that their name doesn't suggest, they're then scored as a counter, whatever the shared values look like.
