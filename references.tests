@@ -198,6 +198,16 @@ test "a pair can share a field with its own collection's key" {
     == ["staff.(firm, manager_id) -> staff.(firm, id)"]
 }
 
+test "a key isn't linked to itself with its fields swapped" {
+  both_ways: List<Text> = ["LHR,JFK", "JFK,LHR", "CDG,AMS", "AMS,CDG"]
+  fares = collection("fares", "origin,destination", both_ways, ["origin,destination"])
+  routes = collection("routes", "src,dst", both_ways + ["SFO,LAX"], ["src,dst"])
+  expect found([fares, routes]) == [
+    "fares.(destination, origin) -> routes.(src, dst)",
+    "fares.(origin, destination) -> routes.(src, dst)",
+  ]
+}
+
 test "of two keys that fit each other, the one that names the other refers to it" {
   people = numbers(1, 50).map(n => "p{n}")
   users = collection("users", "id", people, ["id"])
