@@ -2,12 +2,12 @@
 
 part of search
 
-// The source is a field or a pair, and the target is a declared key of the same size.
+// The source is a field or a pair, and the target is another that's a declared key.
 pub spec fn could_link(collections: [Collection], source: Place, target: Place) -> Bool {
   is_place_in(collections, source)
     and is_key_in(collections, target)
     and source.fields.size == target.fields.size
-    and source != target
+    and not source.is_same_as(target)
 }
 
 // The source has a value, and the target has all its values.

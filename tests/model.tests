@@ -67,7 +67,7 @@ fn expected_links(collections: [Collection], min_containment: Int) -> List<(Plac
   for target in targets {
     key = values_at(collections, target)
     for source in sources {
-      if source == target or source.fields.size != target.fields.size { continue }
+      if is_same_place(source, target) or source.fields.size != target.fields.size { continue }
       rows = values_at(collections, source)
       found = rows.filter(values => key.has(values))
       fits_by_rows = 100 * found.size >= min_containment * rows.size
@@ -83,8 +83,8 @@ fn all_links(proposals: [Proposal]) -> List<Link> {
   proposals.flat_map(proposal => proposal.links + proposal.runners_up)
 }
 
-fn is_same_source(a: Link, b: Link) -> Bool {
-  a.source.collection == b.source.collection and Set.of(a.source.fields) == Set.of(b.source.fields)
+fn is_same_place(a: Place, b: Place) -> Bool {
+  a.collection == b.collection and Set.of(a.fields) == Set.of(b.fields)
 }
 
 test "every field and pair that fits a key is found, and no other" (seed: u32, least: Percent) {
@@ -170,7 +170,7 @@ test "a proposal has all of one field's targets, and its best ones tie" (seed: u
   expect proposals.map(proposal => -proposal.links[0].score).is_sorted()
 
   for proposal in proposals {
-    rivals = links.filter(link => is_same_source(link, proposal.links[0]))
+    rivals = links.filter(link => is_same_place(link.source, proposal.links[0].source))
     expect proposal.links == rivals.filter(link => rivals.all(other => other.score <= link.score))
     expect proposal.links + proposal.runners_up == rivals
     expect rivals.map(link => -link.score).is_sorted()
