@@ -111,7 +111,7 @@ fn try_pair(
   source = joined(first.field, second.field)
   prove source == pair_of(first.field, second.field)
   proof a_pair_is_weighed_as_one(dataset, first, second, key, options.min_containment)
-  if first.field.place == second.field.place or source == key.place { return none }
+  if first.field.place == second.field.place or is_same_pair(source, key.place) { return none }
 
   // Sorting a pair's rows is the slow part, so skip it if even a perfect fit would score too
   // little.
@@ -235,4 +235,10 @@ table shape_in_pair(alone: Shape, is_own_key: Bool, avoids_gaps: Bool, is_tried:
 
 fn joined(first: Field, second: Field) -> Place {
   Place { ..first.place, fields: first.place.fields + second.place.fields }
+}
+
+fn is_same_pair(one: Place, other: Place) -> Bool {
+  claim result == one.is_same_as(other)
+
+  one.collection == other.collection and one.fields.sorted() == other.fields.sorted()
 }
