@@ -94,6 +94,18 @@ test "a field that fits several targets equally well is shown with all of them" 
   expect trips[0].runners_up.map(link => "{link.target}") == ["winds.code"]
 }
 
+test "targets with the same pairs tie, though their keys name the fields in different orders" {
+  seats = List.filled_by(100, i => "h{i / 10},s{i % 10}")
+  collections = [
+    collection("left", "hall,seat", seats, ["hall,seat"]),
+    collection("right", "hall,seat", seats, ["seat,hall"]),
+    collection("tickets", "hall,seat", seats[..20]),
+  ]
+
+  expect found(collections).filter(link => link.starts_with("tickets."))
+    == ["tickets.(hall, seat) -> left.(hall, seat)", "tickets.(seat, hall) -> right.(seat, hall)"]
+}
+
 test "a link survives a placeholder in most rows, or many rare typos" {
   placeholders = collection("a", "user_id", List.filled(60, Text("0")) + numbers(1, 40))
   typos = collection("b", "user_id", picks(500, numbers(1, 40), 1) + numbers(101, 160))
