@@ -230,6 +230,25 @@ test "nor does shuffling them, or the keys, with any options" (seed: u32, option
   expect references.discover(shuffled, options) == references.discover(collections, options)
 }
 
+// What's said of each link, whichever way around its fields are written.
+fn verdicts(collections: [Collection]) -> List<(List<Text>, Int, Bool)> {
+  proposals = references.discover(collections, Options { min_score: 0 })
+  best = proposals.flat_map(proposal => proposal.links)
+  all_links(proposals)
+    .map(link => (joins(link.source, link.target).keys().sorted(), Int(link.score), best.has(link)))
+    .sorted()
+}
+
+test "the order of a key's fields changes no link, score or tie" (seed: u32) {
+  collections = world(seed)
+  var rng = random.new(seed), swapped = copy collections
+  for edit collection in swapped {
+    for edit key in collection.keys { rng.shuffle(edit key) }
+  }
+
+  expect verdicts(swapped) == verdicts(collections)
+}
+
 test "any collections are either refused or searched" (collections: List<Collection>) {
   proposals = references.discover(collections) catch _ { return }
   expect proposals.all(proposal => not proposal.links.is_empty())
