@@ -29,7 +29,7 @@
 - Proposals with equal scores, and tied targets, are in the order of their names.
 - A link needs at least one value in common, whatever the options say.
 - A collection may refer to itself, but a key isn't linked to itself.
-- A key that's given twice, even with its fields swapped, counts once, in the order it was first given.
+- A key that's given twice, even with its fields swapped, counts once, in the order it was first given. That order is how its links are written, and changes no score.
 - A two-field key is only a target as a pair. To have one of its fields tried alone, give that as a key too.
 - If two keys fit each other, the direction that scores less has its score halved, and is marked `is_backward`. If they score the same, both stand.
 - In a pair, the weaker field makes up three quarters of the score. But if either is a flag or a counter whose name gives no hint, the score is at most 49.

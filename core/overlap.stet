@@ -51,7 +51,7 @@ pub fn Overlap.containment(self) -> Percent { (@row_share + @value_share) / 2 }
 
 // Cuts the sorted key into bands, and gives each band credit for up to its fair part of the
 // matches. Real references fall all over a key, while small numbers crowd into its first band.
-fn spread_of(matches: [Match], key_size: Size) -> Percent {
+pub fn spread_of(matches: [Match], key_size: Size) -> Percent {
   bands = min(band_count, key_size)
   var credit = 0
   for band in 0..bands {

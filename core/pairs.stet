@@ -5,8 +5,16 @@ part of search
 // If this many pairs should have fallen into a key's gaps, the chance that none did is under 1%.
 const telling_misses = 5
 
-// A key is ragged if it lacks a fair part of the pairs that its fields' values could make.
-data PairKey { first: read Field, second: read Field, place: Place, tally: Tally, is_ragged: Bool }
+data PairKey {
+  first: read Field,
+  second: read Field,
+  place: Place,
+  tally: Tally,
+  // The same pairs, with the second field first.
+  swapped: Tally,
+  // Whether it lacks a fair part of the pairs that its fields' values could make.
+  is_ragged: Bool,
+}
 
 // A field that has a value in common with one field of a PairKey.
 data Half { field: read Field, comparison: Comparison }
@@ -14,8 +22,10 @@ data Half { field: read Field, comparison: Comparison }
 fn PairKey.of(dataset: Dataset, first: Field, second: Field) -> PairKey {
   place = joined(first, second)
   tally = dataset.tally_at(place)
+  swapped = dataset.tally_at(joined(second, first))
   possible = first.tally.entries.size * second.tally.entries.size
-  PairKey { first, second, place, is_ragged: tally.entries.size <= possible - possible / 4, tally }
+  is_ragged = tally.entries.size <= possible - possible / 4
+  PairKey { first, second, place, tally, swapped, is_ragged }
 }
 
 fn pairs(dataset: Dataset, fields: [Field], key: PairKey, options: Options) -> List<Candidate> {
@@ -161,10 +171,20 @@ fn weigh_pair(
   if not overlap.fits(min_containment) { return none }
 
   beats_luck = key.has_gaps_avoided_by(overlap) and key.is_hard_to_hit_for(tally)
-  evidence = evidence_from(overlap, key.clues(first, second, overlap, beats_luck))
+  clues = key.clues(first, second, overlap, beats_luck)
+
+  // A key is the same in either order, so targets that differ only in that have to tie.
+  spread = (overlap.spread + key.swapped_spread_of(dataset, first.field, second.field)) / 2
+  evidence = evidence_from(Overlap { ..overlap, spread }, clues)
   prove overlap.found <= key.tally.entries.size
   proof scoring.better_evidence_scores_no_less(evidence, key.best_evidence(first, second))
   evidence
+}
+
+// Returns how a pair is spread along the key when that's sorted by its second field.
+fn PairKey.swapped_spread_of(self, dataset: Dataset, first: Field, second: Field) -> Percent {
+  matches = sweep.shared_values(dataset.tally_at(joined(second, first)), @swapped)
+  spread_of(matches, @swapped.entries.size)
 }
 
 fn PairKey.best_evidence(self, first: Half, second: Half) -> Evidence {

@@ -6,7 +6,7 @@ import ./dataset { Dataset, parts_of }
 import ./links { Candidate, has_no_orphan }
 import ./names { Name }
 import ./overlap {
-  Overlap, counts_rows, is_field, is_short_run, longest_small_run, nearly_all, shape_of,
+  Overlap, counts_rows, is_field, is_short_run, longest_small_run, nearly_all, shape_of, spread_of,
 }
 import ./percent { Percent }
 import ./records { Collection, Place, is_key_in, is_place_in, values_at }

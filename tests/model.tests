@@ -142,7 +142,12 @@ test "each link's containment, coverage and spread are those of the rows" (seed:
       == (100 * found.size / rows.size + 100 * shared.size / Set.of(rows).size) / 2
 
     expect link.evidence.coverage == 100 * shared.size / Set.of(key).size
-    expect link.evidence.spread == expected_spread(key, shared)
+
+    swapped_spread = expected_spread(
+      key.map(values => values.reversed()),
+      Set.of(found.map(values => values.reversed())),
+    )
+    expect link.evidence.spread == (expected_spread(key, shared) + swapped_spread) / 2
   }
 }
 

@@ -73,7 +73,7 @@ test "a nameless flag is half of a link once five of its pairs should have falle
   // Half the documents are gaps for a 1, so that takes ten.
   expect shown_pairs([revisions(100, 50), views("c2", 100, 9)]) == []
   expect shown_pairs([revisions(100, 50), views("c2", 100, 10)])
-    == ["views.(document_id, c2) -> revisions.(document_id, revision): score 85, one to one, exact"]
+    == ["views.(document_id, c2) -> revisions.(document_id, revision): score 84, one to one, exact"]
 }
 
 // How the link from (document_id, c2) to the key judges c2.
