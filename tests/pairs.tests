@@ -39,6 +39,26 @@ test "a tenant and a small number are a link if its name gives a hint" {
     == ["reviews.(tenant_id, sold_by) -> stores.(tenant_id, id): score 57, many to one, exact"]
 }
 
+// Each tenant numbers its own users from 1.
+fn users_by_tenant(counts: [Int]) -> Collection {
+  var users = pair_keyed("users", [column("tenant_id", 0, i => i), column("id", 0, i => i)])
+  for tenant, count in counts {
+    for id in 1..=count { users.rows.push(["{tenant}", "{id}"]) }
+  }
+
+  users
+}
+
+fn orders_by_tenant(tenant_count: Int, field: Str, numbers: [Int]) -> Collection {
+  owners = column("tenant_id", 300, i => i / numbers.size % tenant_count)
+  numbered("orders", "id", 300, [owners, column(field, 300, i => numbers[i % numbers.size])])
+}
+
+test "a tenant doesn't carry a quantity that's too small to reach the key's gaps" {
+  orders = orders_by_tenant(3, "quantity", [1, 2, 3, 4, 5, 6, 7, 8, 9, 10, 12, 20, 24, 50])
+  expect shown_pairs([users_by_tenant([1000, 300, 200]), orders]) == []
+}
+
 // Every document has revision 0, and the first `revised` have revision 1 too.
 fn revisions(documents: Size, revised: Size) -> Collection {
   pair_keyed("revisions", [
