@@ -59,6 +59,25 @@ test "a tenant doesn't carry a quantity that's too small to reach the key's gaps
   expect shown_pairs([users_by_tenant([1000, 300, 200]), orders]) == []
 }
 
+test "no numbers are distinctive for avoiding gaps that they couldn't reach" (seed: u32) {
+  var rng = random.new(seed)
+  (tenant_count, fewest) = (2 + rng.below(4), 2 + rng.below(120))
+  numbers = List.filled_by(2 + rng.below(50), _ => 1 + rng.below(fewest))
+  field = one_of(edit rng, ["quantity", "user_age", "sold_by", "c2"])
+  orders = orders_by_tenant(tenant_count, field, numbers)
+
+  // Every tenant has every one of the numbers, however many more users it has.
+  var users = users_by_tenant(List.filled_by(tenant_count, _ => fewest + rng.below(500)))
+  if rng.below(2) == 0 { users.keys[0].reverse() }
+
+  links = all_links([users, orders], Options { min_score: 0 }).filter(link => {
+    link.source.fields == users.keys[0].map(name => if name == "id" { field } else { name })
+  })
+
+  expect links.size == 1
+  expect links[0].evidence.clues.filter(clue => clue.shape == :distinctive) == []
+}
+
 // Every document has revision 0, and the first `revised` have revision 1 too.
 fn revisions(documents: Size, revised: Size) -> Collection {
   pair_keyed("revisions", [
