@@ -171,7 +171,7 @@ fn weigh_pair(
   if not overlap.fits(min_containment) { return none }
 
   beats_luck = key.has_gaps_avoided_by(overlap) and key.is_hard_to_hit_for(tally)
-  clues = key.clues(first, second, overlap, beats_luck)
+  clues = clues_of_pair(first, second, beats_luck)
 
   // A key is the same in either order, so targets that differ only in that have to tie.
   spread = (overlap.spread + key.swapped_spread_of(dataset, first.field, second.field)) / 2
@@ -196,7 +196,7 @@ fn PairKey.best_evidence(self, first: Half, second: Half) -> Evidence {
     spread: 100,
   }
 
-  evidence_from(perfect, @clues(first, second, perfect, beats_luck: true))
+  evidence_from(perfect, clues_of_pair(first, second, beats_luck: @has_gaps_avoided_by(perfect)))
 }
 
 fn PairKey.has_gaps_avoided_by(self, overlap: Overlap) -> Bool {
@@ -222,27 +222,20 @@ fn PairKey.is_hard_to_hit_for(self, pairs: Tally) -> Bool {
   false
 }
 
-fn PairKey.clues(
-  self,
-  first: Half,
-  second: Half,
-  overlap: Overlap,
-  beats_luck: Bool,
-) -> List<Clue> {
+// `beats_luck` says that the pairs all avoid the key's gaps, and that luck wouldn't have done that.
+fn clues_of_pair(first: Half, second: Half, beats_luck: Bool) -> List<Clue> {
   is_own_key = first.field.partners.has(second.field.place.fields[0])
-  avoids_gaps = @has_gaps_avoided_by(overlap)
   [first.comparison, second.comparison].map(alone => {
     // Row numbers avoid a key's gaps with no luck, if the field beside them seldom changes.
     if alone.is_row_number { return alone.clue }
 
-    is_tried = beats_luck and alone.overlap.coverage >= nearly_all
-    Clue { ..alone.clue, shape: shape_in_pair(alone.clue.shape, is_own_key, avoids_gaps, is_tried) }
+    is_full = alone.overlap.coverage >= nearly_all
+    Clue { ..alone.clue, shape: shape_in_pair(alone.clue.shape, is_own_key, beats_luck, is_full) }
   })
 }
 
-// `is_tried` says that the field uses nearly all the values of its half of the key, and often
-// enough that luck wouldn't have kept it out of the gaps.
-table shape_in_pair(alone: Shape, is_own_key: Bool, avoids_gaps: Bool, is_tried: Bool) -> Shape {
+// `is_full` says that the field uses nearly all the values of its half of the key.
+table shape_in_pair(alone: Shape, is_own_key: Bool, beats_luck: Bool, is_full: Bool) -> Shape {
   // A collection's own (tenant, id) counts up within each tenant, just as another's does.
   :ordinary         | true  | _    | _    => :counter
 
