@@ -1,6 +1,7 @@
 // Flags and counters against keys that happen to hold their numbers.
 
 import random
+import references { Collection }
 import ./exports { Column, all_links, column, keyed, numbered, one_of, shown }
 
 fn listed(name: Str, numbers: [Int]) -> Column { column(name, numbers.size, i => numbers[i - 1]) }
@@ -46,4 +47,21 @@ test "a short counter links to no key, whatever gaps either has" (seed: u32) {
   field = reviews(one_of(edit rng, ["rating", "month", "shop_rating", "shop_count"]), numbers)
   ids = with_gaps(edit rng, first, count + rng.below(3))
   expect shown([numbered("reviews", "id", 200, [field]), keyed("shops", [listed("id", ids)])]) == []
+}
+
+// Writes every number in a style such as "*.0", where the star stands for its digits.
+fn spelled(take collections: List<Collection>, style: Str) -> List<Collection> {
+  for edit collection in collections {
+    for edit row in collection.rows {
+      row = row.map(cell => cell.map(digits => style.replace("*", digits)))
+    }
+  }
+
+  collections
+}
+
+test "flags, ratings and row numbers aren't links for being written as 1.0" {
+  facts: List<Column> = [reviews("rating", [1, 2, 3, 4, 5]), reviews("is_spam", [0, 1])]
+  users = keyed("users", [column("id", 500, i => i - 1)])
+  expect shown(spelled([numbered("reviews", "row_id", 200, facts), users], "*.0")) == []
 }
