@@ -1,7 +1,7 @@
 // Flags and counters against keys that happen to hold their numbers.
 
 import random
-import references { Collection }
+import references { Collection, Options }
 import ./exports { Column, all_links, column, keyed, numbered, one_of, shown }
 
 fn listed(name: Str, numbers: [Int]) -> Column { column(name, numbers.size, i => numbers[i - 1]) }
@@ -64,4 +64,20 @@ test "flags, ratings and row numbers aren't links for being written as 1.0" {
   facts: List<Column> = [reviews("rating", [1, 2, 3, 4, 5]), reviews("is_spam", [0, 1])]
   users = keyed("users", [column("id", 500, i => i - 1)])
   expect shown(spelled([numbered("reviews", "row_id", 200, facts), users], "*.0")) == []
+}
+
+test "how an export writes its whole numbers changes no link's evidence" (seed: u32) {
+  var rng = random.new(seed)
+  collections = ["shops", "reviews", "users"].map(name => {
+    (first, step) = (rng.below(3) - 1, [1, 1, 70][rng.below(3)])
+    ids = with_gaps(edit rng, first, 2 + rng.below(60)).map(id => id * step)
+    count = [2, 5, 60][rng.below(3)]
+    field = one_of(edit rng, ["rating", "shop_id", "sold_by"])
+    keyed(name, [listed("row_id", ids), listed(field, ids.map(_ => rng.below(count) * step))])
+  })
+
+  style = one_of(edit rng, ["*.0", "*.000", "  *", "* ", " *.00"])
+  anything = Options { min_score: 0 }
+  expect all_links(spelled(collections, style), anything).map(link => ("{link}", link.evidence))
+    == all_links(collections, anything).map(link => ("{link}", link.evidence))
 }
