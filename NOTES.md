@@ -35,5 +35,6 @@
 - In a pair, the weaker field makes up three quarters of the score. But if either is a flag or a counter whose name gives no hint, the score is at most 49.
 - Ordinary numbers in a pair are only distinctive for avoiding a key's gaps if they pass the same test for luck as a flag.
 - Digits and punctuation in a name only separate its words, so `level1` and `level2` are equally like `level_id`.
+- A whole number may have a sign, leading zeros, spaces around it, and a point with only zeros after it.
 - Orphans are listed with whole numbers first, by value, and then other texts by their bytes.
 - An empty text in a row that the caller builds is a value. Only `none` is null.

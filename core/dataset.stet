@@ -1,6 +1,7 @@
 // The collections with each text replaced by a number, so that sorting and sweeping a field, or a
 // pair of fields, only compares numbers.
 
+import ./numerals { whole_number }
 import ./records { Collection, Place, Problem, values_at }
 import ./small_numbers { is_number, number_in }
 import ./sweep { Tally }
@@ -31,8 +32,8 @@ spec fn has_no_repeats(texts: [Str]) -> Bool {
 spec fn numbers_rise(texts: [Str]) -> Bool {
   every j in 0..texts.size {
     every i in 0..j {
-      if texts[j].to_int() is some(later) {
-        texts[i].to_int() is some(earlier) and earlier <= later
+      if whole_number(texts[j]) is some(later) {
+        whole_number(texts[i]) is some(earlier) and earlier <= later
       }
     }
   }
@@ -96,7 +97,7 @@ fn distinct_texts(collections: [Collection]) -> List<Str> {
   }
 
   var texts = seen.keys()
-  texts.sort_by(text => if text.to_int() is some(n) { (0, n, text) } else { (1, 0, text) })
+  texts.sort_by(text => if whole_number(text) is some(n) { (0, n, text) } else { (1, 0, text) })
   texts
 }
 

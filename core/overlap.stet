@@ -4,6 +4,7 @@
 part proofs/counting
 
 import ./dataset { Dataset, codes_rise_with_numbers }
+import ./numerals { whole_number }
 import ./percent { Percent, share }
 import ./records { Place, values_at }
 import ./scoring { Shape }
@@ -16,7 +17,7 @@ pub const nearly_all = 90
 // Ratings, months and days of the month are runs of at most this many numbers.
 pub const longest_small_run = 31
 
-const flag_words: List<Text> = ["", "-1", "true", "false", "yes", "no"]
+const flag_words: List<Text> = ["", "true", "false", "yes", "no"]
 
 pub data Overlap {
   // How many distinct values are in both.
@@ -83,11 +84,12 @@ pub fn shape_of(dataset: Dataset, field: Tally, matches: [Match], overlap: Overl
 
   // Numbers sort first, so the middle match shows what most of them are.
   middle = matched_text(dataset, field, matches[matches.size / 2])
-  if middle.to_int() is none {
+  if whole_number(middle) is none {
     return if middle.size > 1 { :distinctive } else { :ordinary }
   }
 
-  count = matches.partition_point(found => matched_text(dataset, field, found).to_int() is not none)
+  count =
+    matches.partition_point(found => whole_number(matched_text(dataset, field, found)) is not none)
   (lowest, highest) = (matches[0], matches[count - 1])
   span = matched_number(dataset, field, highest) - matched_number(dataset, field, lowest) + 1
 
@@ -118,8 +120,8 @@ pub fn is_short_run(dataset: Dataset, field: Tally, matches: [Match]) -> Bool {
   }
 
   (first, last) = (matches[0], matches[matches.size - 1])
-  lowest = matched_text(dataset, field, first).to_int() else return false
-  highest = matched_text(dataset, field, last).to_int() else return false
+  lowest = whole_number(matched_text(dataset, field, first)) else return false
+  highest = whole_number(matched_text(dataset, field, last)) else return false
   span = i128(highest) - lowest + 1
   span <= longest_small_run and span <= 2 * (last.in_field - first.in_field + 1)
 }
@@ -141,20 +143,22 @@ pub fn counts_rows(dataset: Dataset, key: Tally) -> Bool {
   if key.entries.is_empty() { return false }
 
   // Numbers sort first, so if the last value is one, they all are.
-  lowest = dataset.text_of(key.entries[0].code).to_int() else return false
-  highest = dataset.text_of(key.entries[key.entries.size - 1].code).to_int() else return false
+  lowest = whole_number(dataset.text_of(key.entries[0].code)) else return false
+  highest = whole_number(dataset.text_of(key.entries[key.entries.size - 1].code)) else return false
   span = i128(highest) - lowest + 1
   span <= 2 * key.entries.size and key.entries.size >= key.rows * nearly_all / 100
 }
 
-fn is_flag(text: Str) -> Bool { text.size == 1 or flag_words.has(text.lower_ascii()) }
+fn is_flag(text: Str) -> Bool {
+  text.size == 1 or flag_words.has(text.lower_ascii()) or whole_number(text) is some(-1..=9)
+}
 
 fn matched_text(dataset: Dataset, field: Tally, found: Match) -> Str {
   dataset.text_of(field.entries[found.in_field].code)
 }
 
 fn matched_number(dataset: Dataset, field: Tally, found: Match) -> i128 {
-  matched_text(dataset, field, found).to_int() else panic("numbers sort before other texts")
+  whole_number(matched_text(dataset, field, found)) else panic("numbers sort before other texts")
 }
 
 pub spec fn is_field(dataset: Dataset, tally: Tally, place: Place) -> Bool {

@@ -1,5 +1,7 @@
 // What the claims mean by a flag, a counter and row numbers. These are said of a field's values,
-// as `values_at` gives them, and share nothing with the code that recognizes them.
+// as `values_at` gives them, and share only `whole_number` with the code that recognizes them.
+
+import ./numerals { whole_number }
 
 // There are at most two different values, and each is one character or a word such as yes.
 pub spec fn is_flag(rows: [List<Text>]) -> Bool {
@@ -36,9 +38,11 @@ pub spec fn has_no_gap(rows: [List<Text>]) -> Bool {
   }
 }
 
-pub spec fn is_number(values: [Text]) -> Bool { values is [text] and text.to_int() is not none }
+pub spec fn is_number(values: [Text]) -> Bool {
+  values is [text] and whole_number(text) is not none
+}
 
 pub spec fn number_in(values: [Text]) -> Int {
   text = values.get(0) else return 0
-  text.to_int() else 0
+  whole_number(text) else 0
 }
