@@ -49,6 +49,26 @@ test "a short counter links to no key, whatever gaps either has" (seed: u32) {
   expect shown([numbered("reviews", "id", 200, [field]), keyed("shops", [listed("id", ids)])]) == []
 }
 
+// Adds a row for each of the values, which it has in every field.
+fn with_rows_of(take collection: Collection, values: [Text]) -> Collection {
+  for value in values {
+    collection.rows.push(collection.fields.map(_ => some(value)))
+  }
+
+  collection
+}
+
+test "flags, ratings and row numbers aren't links for sharing a 9999 with the key" {
+  facts: List<Column> = [reviews("rating", [1, 2, 3, 4, 5]), reviews("is_spam", [1, 2])]
+  collections = [numbered("reviews", "row_id", 200, facts), numbered("users", "row_id", 500)]
+  expect shown(collections.map(collection => with_rows_of(collection, ["9999"]))) == []
+}
+
+test "row numbers aren't a link for having both a repeat and a last row of totals" {
+  wards = with_rows_of(numbered("wards", "row_id", 100), ["100", "total"])
+  expect shown([wards, numbered("drugs", "row_id", 100)]) == []
+}
+
 // Writes every number in a style such as "*.0", where the star stands for its digits.
 fn spelled(take collections: List<Collection>, style: Str) -> List<Collection> {
   for edit collection in collections {
