@@ -2,7 +2,7 @@
 
 import random
 import references { Collection, Options }
-import ./exports { Column, all_links, column, keyed, numbered, one_of, shown }
+import ./exports { Column, all_links, column, keyed, numbered, one_of, row_numbers, shown }
 
 fn listed(name: Str, numbers: [Int]) -> Column { column(name, numbers.size, i => numbers[i - 1]) }
 
@@ -67,6 +67,39 @@ test "flags, ratings and row numbers aren't links for sharing a 9999 with the ke
 test "row numbers aren't a link for having both a repeat and a last row of totals" {
   wards = with_rows_of(numbered("wards", "row_id", 100), ["100", "total"])
   expect shown([wards, numbered("drugs", "row_id", 100)]) == []
+}
+
+// Returns up to three values that stand for "unknown", and fewer than there are `numbers`.
+fn strays(edit rng: random.Rng, numbers: Int) -> List<Text> {
+  List.filled_by(min(1 + rng.below(3), numbers - 1), _ => {
+    one_of(edit rng, ["-999", "99", "998", "999", "99999", "NA", "?", ""])
+  })
+}
+
+test "a short counter links to no key, whatever stray values they share" (seed: u32) {
+  var rng = random.new(seed)
+  (first, count) = (rng.below(2), 2 + rng.below(30))
+  numbers = with_gaps(edit rng, first, count)
+  unknown = strays(edit rng, numbers.size)
+  source = Collection { ..keyed("reviews", [reviews("rating", numbers)]), keys: [] }
+  shops = keyed("shops", [column("id", count + [0, 2, 60][rng.below(3)], i => first + i - 1)])
+  expect shown([with_rows_of(source, unknown), with_rows_of(shops, unknown)]) == []
+}
+
+test "row numbers link no collections, whatever stray values they have" (seed: u32) {
+  var rng = random.new(seed)
+  cells = [row_numbers(edit rng), row_numbers(edit rng)]
+  unknown = strays(edit rng, min(Set.of(cells[0]).size, Set.of(cells[1]).size))
+  wards = keyed("wards", [Column { name: "row_id", cells: cells[0] }])
+  drugs = keyed("drugs", [Column { name: "row_id", cells: cells[1] }])
+  shared = unknown.first_items(rng.below(4))
+  expect shown([with_rows_of(wards, unknown), with_rows_of(drugs, shared)]) == []
+}
+
+test "a few numbers from a sparse key are still a link, though most of them are small" {
+  departments = keyed("departments", [column("id", 27, i => 10 * i)])
+  staff = numbered("staff", "id", 200, [reviews("works_in", [10, 20, 30, 110, 270])])
+  expect all_links([staff, departments]).map(link => "{link.source}") == ["staff.works_in"]
 }
 
 // Writes every number in a style such as "*.0", where the star stands for its digits.
