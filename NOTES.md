@@ -35,6 +35,7 @@
 - In a pair, the weaker field makes up three quarters of the score. But if either is a flag or a counter whose name gives no hint, the score is at most 49.
 - Ordinary numbers in a pair are only distinctive for avoiding a key's gaps if they pass the same test for luck as a flag.
 - Digits and punctuation in a name only separate its words, so `level1` and `level2` are equally like `level_id`.
+- A stray is a text among numbers, or a number that's far from the rest. Among up to 31 distinct values, that's further from 0 than 31 and than twice their count. Among more, it's further from the middle one than their count. A stray is still matched, or listed as an orphan.
 - A whole number may have a sign, leading zeros, spaces around it, and a point with only zeros after it.
 - Orphans are listed with whole numbers first, by value, and then other texts by their bytes.
 - An empty text in a row that the caller builds is a value. Only `none` is null.

@@ -85,13 +85,28 @@ fn are_row_numbers(values: [Text]) -> Bool {
 }
 
 test "row numbers fill half their range, and at most a tenth of them are repeats" {
-  expect are_row_numbers(numbers(1, 49) + ["100"])
-  expect not are_row_numbers(numbers(1, 49) + ["101"])
+  expect are_row_numbers(numbers(1, 97, step: 2) + ["100"])
+  expect not are_row_numbers(numbers(1, 97, step: 2) + ["101"])
   expect are_row_numbers(numbers(1, 90) + numbers(1, 10))
   expect not are_row_numbers(numbers(1, 89) + numbers(1, 11))
   expect not are_row_numbers([])
   expect not are_row_numbers(["1", "a", "b"])
   expect not are_row_numbers(["{Int.min_value()}", "{Int.max_value()}"])
+}
+
+test "up to three strays are left aside, if they're fewer than the rest" {
+  expect are_row_numbers(numbers(1, 49) + [each("100", "101")])
+  expect are_row_numbers(numbers(5001, 5049) + ["-1", "9999", "total"])
+  expect not are_row_numbers(numbers(5001, 5049) + ["-1", "9998", "9999", "total"])
+  expect are_row_numbers(["1", "2", "999"])
+  expect not are_row_numbers(["1", "2", "998", "999"])
+  expect shape(twice(numbers(18, 80) + ["9999"]), numbers(1, 200) + ["9999"]) == :counter
+}
+
+test "a few large numbers aren't a counter for being close together" {
+  statuses: List<Text> = ["200", "201", "202", "404", "500"]
+  expect shape(statuses, statuses) == :distinctive
+  expect not are_ratings(statuses, statuses) and not are_row_numbers(statuses)
 }
 
 test "numbers that are scattered, or that use all of a long key, are ordinary" {

@@ -12,7 +12,7 @@ pub spec fn is_flag(rows: [List<Text>]) -> Bool {
   }
 }
 
-spec fn is_flag_value(values: [Text]) -> Bool {
+pub spec fn is_flag_value(values: [Text]) -> Bool {
   values is [text] and (text.size == 1 or text.lower_ascii() is "true" | "false" | "yes" | "no")
 }
 

@@ -69,6 +69,11 @@ test "row numbers aren't a link for having both a repeat and a last row of total
   expect shown([wards, numbered("drugs", "row_id", 100)]) == []
 }
 
+test "row numbers aren't a link for having many rows of totals" {
+  wards = with_rows_of(numbered("wards", "row_id", 100), List.filled(20, Text("total")))
+  expect shown([wards, numbered("drugs", "row_id", 100)]) == []
+}
+
 // Returns up to three values that stand for "unknown", and fewer than there are `numbers`.
 fn strays(edit rng: random.Rng, numbers: Int) -> List<Text> {
   List.filled_by(min(1 + rng.below(3), numbers - 1), _ => {
