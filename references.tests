@@ -230,6 +230,13 @@ test "of two keys that fit each other, the one that names the other refers to it
   expect links.map(link => link.evidence.is_backward) == [false, true]
 }
 
+test "a link between two keys isn't hidden by having orphans" {
+  people = numbers(1, 115).map(n => "p{n}")
+  users = collection("users", "user_id", people[..100], ["user_id"])
+  profiles = collection("profiles", "user_id", people, ["user_id"])
+  expect found([users, profiles]).has("profiles.user_id -> users.user_id")
+}
+
 test "without names, the smaller key refers to the larger, and equal ones to each other" {
   rows = List.filled_by(50, n => "x{n},y{n % 7}")
   large = collection("a", "p,q", rows, ["p,q"])
