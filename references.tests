@@ -237,6 +237,20 @@ test "a link between two keys isn't hidden by having orphans" {
   expect found([users, profiles]).has("profiles.user_id -> users.user_id")
 }
 
+test "a field that names its target loses nothing by being a key itself" (seed: u32) {
+  var rng = random.new(seed)
+  (shared, unused, orphaned) = (40 + rng.below(60), rng.below(20), rng.below(30))
+  prefix = ["", "p"][rng.below(2)]
+  rows = numbers(1, unused + shared + orphaned).map(n => "{prefix}{n},acme")
+  key = picks(1, ["id", "user_id", "uuid"], seed)[0]
+  also = ["", ",tenant"][rng.below(2)]
+  users = collection("users", "{key},tenant", rows[..unused + shared], ["{key}{also}"])
+  keyed = collection("profiles", "user_id,tenant", rows[unused..], ["user_id{also}"])
+
+  [proposal] = discover([users, Collection { ..keyed, keys: [] }]) else panic("no single proposal")
+  expect discover([users, keyed]).has(proposal)
+}
+
 test "without names, the smaller key refers to the larger, and equal ones to each other" {
   rows = List.filled_by(50, n => "x{n},y{n % 7}")
   large = collection("a", "p,q", rows, ["p,q"])
