@@ -31,7 +31,7 @@
 - A collection may refer to itself, but a key isn't linked to itself.
 - A key that's given twice, even with its fields swapped, counts once, in the order it was first given. That order is how its links are written, and changes no score.
 - A two-field key is only a target as a pair. To have one of its fields tried alone, give that as a key too.
-- If two keys fit each other, the direction that scores less has its score halved, and is marked `is_backward`. If they score the same, both stand.
+- If two keys fit each other, the direction that scores less has its score halved, and is marked `is_backward`. Both stand if they score the same, or if the one that scores less has the better name, beyond a word such as id.
 - In a pair, the weaker field makes up three quarters of the score. But if either is a flag or a counter whose name gives no hint, the score is at most 49.
 - Ordinary numbers in a pair are only distinctive for avoiding a key's gaps if they pass the same test for luck as a flag.
 - Digits and punctuation in a name only separate its words, so `level1` and `level2` are equally like `level_id`.

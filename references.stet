@@ -100,7 +100,7 @@ pub fn discover(collections: [Collection], options: Options = Options {}) -> Lis
     }
   }
 
-  // A score is only halved if the link the other way is weighed higher.
+  // A score is only halved if the link the other way is weighed higher, and is named no worse.
   claim if succeeds {
     every link in links_in(result) {
       if link.evidence.is_backward {

@@ -55,7 +55,7 @@ pub spec fn is_due(dataset: Dataset, source: Place, target: Place, options: Opti
   Evidence { ..evidence, is_backward }.score() >= options.min_score
 }
 
-// The two fit each other, and the link the other way is weighed higher.
+// The two fit each other, and the link the other way is weighed higher, and is named no worse.
 pub spec fn is_outweighed(
   dataset: Dataset,
   source: Place,
@@ -68,7 +68,7 @@ pub spec fn is_outweighed(
       could_link(dataset.collections, from, to)
         and is_same_link(from, to, target, source)
         and evidence_for(dataset, from, to, min_containment) is some(theirs)
-        and theirs.score() > ours.score()
+        and theirs.outweighs(ours)
     }
   }
 }

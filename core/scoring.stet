@@ -63,6 +63,19 @@ pub fn Evidence.score(self) -> Percent {
   if @is_backward { score / 2 } else { score }
 }
 
+// Of two keys that fit each other, returns true if this is the one that refers. The score can't
+// settle that alone, since a real link's orphans lower it and leave the opposite link exact.
+pub fn Evidence.outweighs(self, opposite: Evidence) -> Bool {
+  claim if result { @score() > opposite.score() }
+
+  @score() > opposite.score() and @naming() >= opposite.naming()
+}
+
+// How much the names say about the target, beyond a word such as id.
+fn Evidence.naming(self) -> Int {
+  @clues.sum(clue => max(clue.name_similarity - least_hint, 0))
+}
+
 fn Clue.lacks_needed_hint(self) -> Bool {
   @shape is :flag | :counter and @name_similarity < least_hint
 }

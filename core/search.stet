@@ -82,7 +82,7 @@ pub fn candidates(dataset: Dataset, options: Options) -> List<Candidate> {
     prove is_fit(dataset, unmarked[at], options)
     prove every other in unmarked {
       if is_same_link(other.source, other.target, candidate.target, candidate.source)
-          and other.evidence.score() > unmarked[at].evidence.score() {
+          and other.evidence.outweighs(unmarked[at].evidence) {
         is_outweighed(dataset, candidate.source, candidate.target, options.min_containment)
       }
     }
@@ -195,15 +195,15 @@ fn mark_backward(edit found: List<Candidate>) {
     if candidate.evidence.is_backward and not (old found)[at].evidence.is_backward {
       any other in old found {
         is_same_link(other.source, other.target, candidate.target, candidate.source)
-          and other.evidence.score() > (old found)[at].evidence.score()
+          and other.evidence.outweighs((old found)[at].evidence)
       }
     }
   }
 
-  scores = Map.of(found, each => (route(each.source, each.target), each.evidence.score()))
+  by_route = Map.of(found, each => (route(each.source, each.target), each.evidence))
   for edit candidate in found {
-    opposite = scores.get(route(candidate.target, candidate.source)) else continue
-    candidate.evidence.is_backward = opposite > candidate.evidence.score()
+    opposite = by_route.get(route(candidate.target, candidate.source)) else continue
+    candidate.evidence.is_backward = opposite.outweighs(candidate.evidence)
   }
 }
 

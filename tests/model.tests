@@ -159,13 +159,20 @@ fn joins(source: Place, target: Place) -> Set<Text> {
 
 fn forward_score(link: Link) -> Int { Evidence { ..link.evidence, is_backward: false }.score() }
 
-test "a link is backward just when its opposite would score more" (seed: u32) {
+// Any name counts as if it had a word such as id.
+fn naming(link: Link) -> Int {
+  link.evidence.clues.sum(clue => max(Int(clue.name_similarity), 30))
+}
+
+test "a link is backward just when its opposite scores more, and is named no worse" (seed: u32) {
   links = all_links(references.discover(world(seed), Options { min_score: 0 }))
   routes = links.map(link => joins(link.source, link.target))
   for link in links {
     opposite = routes.find(joins(link.target, link.source))
     expect link.evidence.is_backward
-      == (opposite is some(at) and forward_score(links[at]) > forward_score(link))
+      == (opposite is some(at)
+        and forward_score(links[at]) > forward_score(link)
+        and naming(links[at]) >= naming(link))
   }
 }
 
