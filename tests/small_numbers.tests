@@ -91,6 +91,11 @@ test "unrelated collections aren't linked by their row numbers" {
   expect shown(collections) == []
 }
 
+test "flags and ratings aren't links for being in columns that are numbered like the key" {
+  facts: List<Column> = [column("V2", 200, i => i % 5 + 1), column("V3", 200, i => i % 2 + 1)]
+  expect shown([numbered("reviews", "V1", 200, facts), numbered("users", "V1", 300)]) == []
+}
+
 test "a counting key that names another collection is linked to it" {
   expect shown([numbered("users", "user_id", 100), numbered("profiles", "user_id", 80)])
     == ["profiles.user_id -> users.user_id: score 93, one to one, exact"]
