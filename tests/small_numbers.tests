@@ -96,6 +96,18 @@ test "flags and ratings aren't links for being in columns that are numbered like
   expect shown([numbered("reviews", "V1", 200, facts), numbered("users", "V1", 300)]) == []
 }
 
+test "a numbered column is like a key's name only if it has the key's number" (seed: u32) {
+  var rng = random.new(seed)
+  style =
+    one_of(edit rng, ["V*", "_c*", "Column*", "field_*", "Unnamed: *", "Q*_answer", "v*_2024"])
+  (ours, theirs) = (rng.below(13), rng.below(13))
+  ratings = column(style.replace("*", "{ours}"), 60, i => i % 5 + 1)
+  reviews = Collection { ..keyed("reviews", [ratings]), keys: [] }
+  users = numbered("users", style.replace("*", "{theirs}"), 60)
+  link = all_links([reviews, users], Options { min_score: 0 })[0]
+  expect (link.evidence.clues[0].name_similarity > 0) == (ours == theirs)
+}
+
 test "a counting key that names another collection is linked to it" {
   expect shown([numbered("users", "user_id", 100), numbered("profiles", "user_id", 80)])
     == ["profiles.user_id -> users.user_id: score 93, one to one, exact"]
