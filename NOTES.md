@@ -34,7 +34,7 @@
 - If two keys fit each other, the direction that scores less has its score halved, and is marked `is_backward`. Both stand if they score the same, or if the one that scores less has the better name, beyond a word such as id.
 - In a pair, the weaker field makes up three quarters of the score. But if either is a flag or a counter whose name gives no hint, the score is at most 49.
 - Ordinary numbers in a pair are only distinctive for avoiding a key's gaps if they pass the same test for luck as a flag.
-- Digits and punctuation in a name only separate its words, so `level1` and `level2` are equally like `level_id`.
+- Digits and punctuation in a name only separate its words, so `level1` and `level2` are equally like `level_id`. But a name with a number isn't like a key's name that has some other number, so `column2` isn't like `column1`.
 - A stray is a text among numbers, or a number that's far from the rest. Among up to 31 distinct values, that's further from 0 than 31 and than twice their count. Among more, it's further from the middle one than their count. A stray is still matched, or listed as an orphan.
 - A whole number may have a sign, leading zeros, spaces around it, and a point with only zeros after it.
 - Orphans are listed with whole numbers first, by value, and then other texts by their bytes.

@@ -28,6 +28,7 @@ pub type Name {
   field_stems: List<Text>,
   // Unlike `field_stems`, this has single letters and words such as id.
   all_field_stems: List<Text>,
+  field_numbers: List<Text>,
   // What the name goes on to say after a word such as manager, or none if it has no such word.
   after_hierarchy_word: List<Text>?,
   is_reference: Bool,
@@ -50,6 +51,7 @@ pub fn Name.of(collection: Str, field: Str, is_key: Bool) -> Name {
     collection_stems: stems_of(collection_words, table_words),
     field_stems: stems_of(words, reference_words + filler_words),
     all_field_stems: words.map(word => stem_of(word)),
+    field_numbers: numbers_in(field),
     after_hierarchy_word: stems_after_hierarchy_word(words, collection_words),
     is_reference,
     is_measure: not is_reference and (is_count or words.any(word => measure_words.has(word))),
@@ -65,9 +67,10 @@ pub fn Name.similarity_to(self, key: Name) -> Percent {
   if @field_stems.is_empty() { return 0 }
 
   // The same name in two collections may be two references to a third, so it counts for less.
-  like_key = @overlap(key.field_stems) * 70 / 100
+  key_stems = @comparable_stems_of(key)
+  like_key = @overlap(key_stems) * 70 / 100
   if @is_measure {
-    return if @field_stems == key.field_stems { like_key } else { 0 }
+    return if @field_stems == key_stems { like_key } else { 0 }
   }
 
   // order_lines.line_no and order_lines.order_id don't point at another order line.
@@ -82,9 +85,7 @@ pub fn Name.similarity_to(self, key: Name) -> Percent {
   if @names_own_kind() and (@is_key or not @is_reference) { return like_key }
 
   // In another collection, line_no does point at the order_lines that's numbered by it.
-  if @field_stems == key.field_stems and @field_stems.last() == key.collection_stems.last() {
-    return 100
-  }
+  if @field_stems == key_stems and @field_stems.last() == key.collection_stems.last() { return 100 }
 
   similarity = max(like_collection, like_key)
   if @is_reference { max(similarity, 30 + similarity / 2) } else { similarity }
@@ -105,6 +106,12 @@ pub fn Name.suggests_collection_of(self, key: Name) -> Bool {
   @mentions(kind) and not @names_own_kind()
 }
 
+// column2 isn't named for column1, though a number on one side alone makes no difference.
+fn Name.comparable_stems_of(self, key: Name) -> [Text] {
+  has_its_numbers = key.field_numbers.all(number => @field_numbers.has(number))
+  if has_its_numbers or @field_numbers.is_empty() { key.field_stems } else { [] }
+}
+
 fn Name.mentions(self, stem: Str) -> Bool { @field_stems.any(our => @likeness(our, stem) > 0) }
 
 fn Name.is_about_own(self) -> Bool { @field_stems.all(stem => @collection_stems.has(stem)) }
@@ -116,7 +123,7 @@ fn Name.names_own_kind(self) -> Bool {
 // Compares the name with the collection's, both alone and with the key's, as in customer_email.
 fn Name.overlap_with_collection_of(self, key: Name) -> Percent {
   var full_name = copy key.collection_stems
-  for stem in key.field_stems { full_name.push_unique(stem) }
+  for stem in @comparable_stems_of(key) { full_name.push_unique(stem) }
   max(@overlap(key.collection_stems), @overlap(full_name))
 }
 
@@ -187,6 +194,15 @@ fn stem_of(word: Str) -> Text {
   var end = word.size
   while end > 2 and word[end - 1] is 's' | 'e' { end -= 1 }
   if word[..end].strip_suffix("y") is some(start) { "{start}i" } else { word[..end] }
+}
+
+fn numbers_in(name: Str) -> List<Text> {
+  var spaced = ""
+  for char in name.chars {
+    spaced.push_char(if char.is_digit() { char } else { ' ' })
+  }
+
+  spaced.words().map(digits => Text(digits))
 }
 
 // Splits a name into lowercase words, at anything but a letter and where a capital starts one.

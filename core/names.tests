@@ -45,6 +45,9 @@ test similarity {
   "staff.dept_id", "departments.id"              => 75
   "orders.sku", "products.sku"                   => 70
   "orders.o_custkey", "clients.c_custkey"        => 70
+  "orders.sku2", "products.sku"                  => 70
+  "orders.iso", "countries.iso3"                 => 70
+  "orders.iso3", "countries.iso3"                => 70
   "orders.total", "bands.total"                  => 70
   "orders.billing_customer_id", "customers.id"   => 66
   "auth_user_groups.group_id", "auth_group.id"   => 66
