@@ -74,6 +74,12 @@ test "a field that names its target is found, though it uses little of it" {
     == ["orders.customer_id -> customers.id"]
 }
 
+test "a field names its target though that ends in a word such as code" {
+  orders = collection("orders", "status_code,api_key_id", ["1,4", "2,5", "2,6", "3,6"])
+  expect found([orders, ids("status_codes", 6), ids("api_keys", 40)])
+    == ["orders.api_key_id -> api_keys.id", "orders.status_code -> status_codes.id"]
+}
+
 test "a collection can refer to itself, but a key isn't linked to itself" {
   staff = collection("staff", "id,manager_id", ["1,-", "2,1", "3,1", "4,2", "5,3"], ["id"])
   expect found([staff]) == ["staff.manager_id -> staff.id"]
