@@ -114,6 +114,20 @@ test suggests {
   "order_lines.line_seq*", "invoice_lines.line_seq" => false
 }
 
+test "a field that spells out a collection's name suggests it, whatever its last word is" {
+  kind = each(reference_words + filler_words + table_words + hierarchy_words + ["type"])
+  (start, ending) = each(("promo_", ""), ("promo_", "_id"), ("", "_id"))
+  field = "orders.{start}{kind}{ending}"
+  expect similarity(field, "{start}{kind}s.id") == 100
+  expect suggests("{field}*", "{start}{kind}s.id")
+}
+
+test "a word such as code is no likeness by itself" {
+  kind = each(reference_words + filler_words)
+  field = each("orders.zip_{kind}", "orders.{kind}")
+  expect similarity(field, each("promo_{kind}s.id", "{kind}s.id")) == similarity(field, "users.id")
+}
+
 test "any two names can be compared" (field: Text, key: Text) {
   expect 0 <= similarity(field, key) <= 100
 }
