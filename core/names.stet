@@ -64,7 +64,6 @@ pub fn Name.similarity_to(self, key: Name) -> Percent {
 
   // A pair can share a field with its key, as (tenant, manager) does with (tenant, id).
   if is_same_collection and @field == key.field { return 100 }
-  if @field_stems.is_empty() { return 0 }
 
   // The same name in two collections may be two references to a third, so it counts for less.
   key_stems = @comparable_stems_of(key)
@@ -79,6 +78,7 @@ pub fn Name.similarity_to(self, key: Name) -> Percent {
 
   like_collection = @overlap_with_collection_of(key)
   if like_collection == 100 { return 100 }
+  if @field_stems.is_empty() { return 0 }
 
   // Nor does line_no point at product_lines, since it's this record's own number. But a field that
   // joins two collections is named in the same way, as user_groups.group_id is.
@@ -124,7 +124,17 @@ fn Name.names_own_kind(self) -> Bool {
 fn Name.overlap_with_collection_of(self, key: Name) -> Percent {
   var full_name = copy key.collection_stems
   for stem in @comparable_stems_of(key) { full_name.push_unique(stem) }
-  max(@overlap(key.collection_stems), @overlap(full_name))
+  overlap = max(@overlap(key.collection_stems), @overlap(full_name))
+
+  // The word code is left aside in status_code, so it has to be in status_codes too.
+  kind = key.collection_stems.last() else return overlap
+  if @field_stems.has(kind) or not @all_field_stems.has(kind) { return overlap }
+
+  rest = key.collection_stems[..key.collection_stems.size - 1]
+
+  // That leaves nothing of code_id or of codes.
+  if rest.is_empty() and @field_stems.is_empty() and @all_field_stems.size > 1 { return 100 }
+  max(overlap, @overlap(rest))
 }
 
 // parent_employee_id and manager_email say which record, but manager_rating is a fact about one.

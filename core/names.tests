@@ -50,6 +50,7 @@ test similarity {
   "orders.iso3", "countries.iso3"                => 70
   "orders.total", "bands.total"                  => 70
   "orders.billing_customer_id", "customers.id"   => 66
+  "orders.billing_zip_code", "zip_codes.id"      => 66
   "auth_user_groups.group_id", "auth_group.id"   => 66
   "messages.user_id_from", "users.id"            => 66
   "returns.order_id", "order_items.id"           => 41
