@@ -1,0 +1,40 @@
+// Fails if a few more rows take much more time, just because they're many links to one large key.
+
+import references { Collection, Row }
+
+const user_count = 100_000
+const many = 2000
+
+// It should take about the same time, and this leaves room for a busy machine.
+const most_slowdown = 10
+
+fn user(number: Int) -> Row { ["u{number}", "t{number % 7}"] }
+
+// Returns the least time, of three tries, that it takes to find this many links to the key.
+fn time_for(link_count: Int, key: List<Text>) -> Duration {
+  fields: List<Text> = ["user_id", "tenant"]
+  var collections = List.filled_by(link_count, at => {
+    Collection { name: "log{at}", fields, rows: [user(at), user(2 * at), user(3 * at)] }
+  })
+
+  rows = List.filled_by(user_count, at => user(at))
+  collections.push(Collection { name: "users", fields, rows, keys: [key] })
+
+  times = List.filled_by(3, _ => {
+    start = Clock.monotonic()
+    if references.discover(collections).size != link_count { panic("every link should be found") }
+    Clock.monotonic() - start
+  })
+
+  times.min() else panic("there were three tries")
+}
+
+fn is_quick_for(key: List<Text>) -> Bool {
+  (for_one, for_many) = (time_for(1, key), time_for(many, key))
+  Console.print("({key.join(", ")}): one link in {for_one}, and {many} in {for_many}")
+  for_many <= for_one * most_slowdown
+}
+
+fn main() -> u8 {
+  if is_quick_for(["user_id"]) { 0 } else { 1 }
+}
