@@ -2,7 +2,7 @@
 
 import references { Collection, Row }
 
-const user_count = 100_000
+const user_count = 500_000
 const many = 2000
 
 // It should take about the same time, and this leaves room for a busy machine.
@@ -14,11 +14,13 @@ fn user(number: Int) -> Row { ["u{number}", "t{number % 7}"] }
 fn time_for(link_count: Int, key: List<Text>) -> Duration {
   fields: List<Text> = ["user_id", "tenant"]
   var collections = List.filled_by(link_count, at => {
-    Collection { name: "log{at}", fields, rows: [user(at), user(2 * at), user(3 * at)] }
+    // Each has a user from every part of the key, and an orphan.
+    rows = List.filled_by(11, part => user(at + part * user_count / 10))
+    Collection { name: "log{at}", fields, rows }
   })
 
-  rows = List.filled_by(user_count, at => user(at))
-  collections.push(Collection { name: "users", fields, rows, keys: [key] })
+  users = List.filled_by(user_count, at => user(at))
+  collections.push(Collection { name: "users", fields, rows: users, keys: [key] })
 
   times = List.filled_by(3, _ => {
     start = Clock.monotonic()
@@ -36,5 +38,6 @@ fn is_quick_for(key: List<Text>) -> Bool {
 }
 
 fn main() -> u8 {
-  if is_quick_for(["user_id"]) { 0 } else { 1 }
+  verdicts = [is_quick_for(["user_id"]), is_quick_for(["tenant", "user_id"])]
+  if verdicts == [true, true] { 0 } else { 1 }
 }
