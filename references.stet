@@ -133,7 +133,7 @@ pub fn discover(collections: [Collection], options: Options = Options {}) -> Lis
 
   dataset = Dataset.of(collections)
   candidates = search.candidates(dataset, options)
-  measured = candidates.map(candidate => links.measure(dataset, candidate))
+  measured = links.measure_all(dataset, candidates)
 
   ranking.rank(measured)
 }

@@ -68,15 +68,41 @@ pub spec fn repeats_a_value_of(rows: [List<Text>], others: [List<Text>]) -> Bool
   any values in others { rows.count_of(values) > 1 }
 }
 
-pub fn measure(dataset: Dataset, candidate: Candidate) -> Link {
+pub spec fn is_measure_of(link: Link, candidate: Candidate, collections: [Collection]) -> Bool {
+  link.source == candidate.source
+    and link.target == candidate.target
+    and link.evidence == candidate.evidence
+    and link.score == candidate.evidence.score()
+    and link.is_true_of(collections)
+    and link.is_exact() == has_no_orphan(collections, link.source, link.target)
+}
+
+pub fn measure_all(dataset: Dataset, candidates: [Candidate]) -> List<Link> {
+  claim result.size == candidates.size
+  claim every at, link in result { is_measure_of(link, candidates[at], dataset.collections) }
+
+  // Many links may go to one large key, so each key is tallied just once.
+  var keys = Map<Place, Tally>()
+  for candidate in candidates {
+    invariant every place, key in keys { dataset.is_tally_of(key, place) }
+
+    if not keys.has(candidate.target) {
+      keys[candidate.target] = dataset.tally_at(candidate.target)
+    }
+  }
+
+  candidates.map(candidate => {
+    key = keys.get(candidate.target) else panic("every target was tallied")
+    measure(dataset, candidate, key)
+  })
+}
+
+fn measure(dataset: Dataset, candidate: Candidate, key: Tally) -> Link {
   require candidate.source.fields.size == candidate.target.fields.size
-  claim result.source == candidate.source and result.target == candidate.target
-  claim result.evidence == candidate.evidence and result.score == candidate.evidence.score()
-  claim result.is_true_of(dataset.collections)
-  claim result.is_exact() == has_no_orphan(dataset.collections, result.source, result.target)
+  proved require dataset.is_tally_of(key, candidate.target)
+  claim is_measure_of(result, candidate, dataset.collections)
 
   field = dataset.tally_at(candidate.source)
-  key = dataset.tally_at(candidate.target)
   orphans = orphans_of(dataset, field, key, candidate.source.fields.size)
   Link {
     source: candidate.source,
