@@ -2,7 +2,8 @@
 
 part of search
 
-// The source is a field or a pair, and the target is another that's a declared key.
+// The source is a field or a pair, and the target is a declared key of the same size. They differ
+// by more than the order of their fields.
 pub spec fn could_link(collections: [Collection], source: Place, target: Place) -> Bool {
   is_place_in(collections, source)
     and is_key_in(collections, target)
