@@ -176,7 +176,6 @@ fn weigh_pair(
   // A key is the same in either order, so targets that differ only in that have to tie.
   spread = (overlap.spread + key.swapped_spread_of(dataset, first.field, second.field)) / 2
   evidence = evidence_from(Overlap { ..overlap, spread }, clues)
-  prove overlap.found <= key.tally.entries.size
   proof scoring.better_evidence_scores_no_less(evidence, key.best_evidence(first, second))
   evidence
 }

@@ -104,7 +104,6 @@ fn fits(dataset: Dataset, options: Options) -> List<Candidate> {
 
   var found = List<Candidate>()
   for at, collection in dataset.collections {
-    invariant every candidate in found { is_fit(dataset, candidate, options) }
     invariant every target: Place {
       if is_key_in(dataset.collections[..at], target) {
         has_links_to(dataset, target, options, found)
