@@ -19,6 +19,10 @@ pub fn keyed(name: Str, columns: [Column]) -> Collection {
   Collection { name, fields: columns.map(each => each.name), rows, keys: [[columns[0].name]] }
 }
 
+pub fn unkeyed(name: Str, columns: [Column]) -> Collection {
+  Collection { ..keyed(name, columns), keys: [] }
+}
+
 pub fn numbered(name: Str, key: Str, rows: Size, others: List<Column> = []) -> Collection {
   keyed(name, [column(key, rows, i => i)] + others)
 }
