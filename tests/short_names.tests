@@ -1,7 +1,8 @@
 // Collections that are named for their files or schemas.
 
-import references
-import ./exports { column, numbered, shown, unkeyed }
+import random
+import references { Collection, Evidence, Options }
+import ./exports { collection_styles, column, key_styles, numbered, one_of, shown, unkeyed }
 
 test "a shop has the same links if its collections are named for their files or schemas" {
   style = each("*", "*.csv", "public.*", "export/dbo.*.CSV", "*.2026.csv")
@@ -52,4 +53,67 @@ test "a problem shows a collection's whole name" {
     collection: "export/users.csv",
     reason: :repeated_collection,
   }
+}
+
+// Table and code are words that names usually leave aside.
+const kinds: List<Text> = ["user", "order_item", "department", "table", "code", "élève"]
+const field_styles: List<Text> = ["*", "*id", "*_no", "home_*_id", "manager", "parent_*_id"]
+
+// Fields are named for these too, so it would show if a folder, a schema or an ending counted.
+const other_words: List<Text> = ["public", "export", "csv", "json"]
+
+// Its keys count up from 1, so most fields fit most keys, and the names decide.
+fn plainly_named(edit rng: random.Rng) -> List<Collection> {
+  var held = copy kinds
+  rng.shuffle(edit held)
+  held.truncate(3)
+  held.map(kind => {
+    key = one_of(edit rng, key_styles).replace("*", kind)
+    var fields = List<Text>()
+    for _ in 0..4 {
+      field = one_of(edit rng, field_styles + key_styles)
+        .replace("*", one_of(edit rng, held + held + other_words))
+
+      if field != key { fields.push_unique(field) }
+    }
+
+    name = one_of(edit rng, collection_styles + ["*"]).replace("*", kind)
+    distinct = [2, 7, 40][rng.below(3)]
+    others = fields.map(field => column(field, 40, i => i % distinct + 1))
+    var collection = numbered(name, key, 40, others)
+    if fields.size > 0 and rng.below(3) == 0 { collection.keys.push([fields[0], key]) }
+    collection
+  })
+}
+
+fn as_exported(edit rng: random.Rng, name: Str) -> Text {
+  folder = one_of(edit rng, ["", "", "export/", "/users/v1.2/", `C:\orders.csv\`, `a\b/`, `a/b\`])
+  schema = one_of(edit rng, ["", "", "public.", "users.", "shop.dbo.", "csv."])
+  date = one_of(edit rng, ["", "", ".2026", ".2026-01-07.1"])
+  ending = one_of(edit rng, ["", "", ".csv", ".TSV", ".txt", ".Json", ".jsonl", ".parquet"])
+  "{folder}{schema}{name}{date}{ending}"
+}
+
+// Each link's evidence and whether it's among its field's best, with its collections as positions.
+fn verdicts(collections: [Collection]) -> Map<Text, (Evidence, Bool)> {
+  at = Map.of_pairs(List.filled_by(collections.size, i => (collections[i].name, i)))
+  var found = Map<Text, (Evidence, Bool)>()
+  for proposal in references.discover(collections, Options { min_score: 0 }) {
+    for link in proposal.links + proposal.runners_up {
+      route = [link.source, link.target].map(place => {
+        "{at.get(place.collection) else panic("a link shows whole names")}.{place.fields}"
+      })
+
+      found[route.join(" -> ")] = (link.evidence, proposal.links.has(link))
+    }
+  }
+
+  found
+}
+
+test "a folder, a schema or a file's ending changes no link, score or tie" (seed: u32) {
+  var rng = random.new(seed)
+  plain = plainly_named(edit rng)
+  exported = plain.map(each => Collection { ..each, name: as_exported(edit rng, each.name) })
+  expect verdicts(exported) == verdicts(plain)
 }
