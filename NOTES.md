@@ -25,13 +25,15 @@
 7. The order of my collections, fields and rows doesn't change what's proposed.
 8. A flag or a counter isn't linked to its own collection just because its name has a word such as manager before the word that says what it is.
 9. A collection's own row numbers aren't proposed as a link, by default, unless their name suggests the target's collection.
+10. Putting a folder or a schema before a name such as `users`, or a file's ending such as `.csv` after it, changes no link, score or tie.
 
 ## Other rules
 - Both meanings of the spec's "coverage" count toward the score: how much of a field is in the key (`containment`), and how much of the key the field uses (`coverage`).
 - A name gives a hint if its `name_similarity` is 30 or more, which is what a word such as id earns. `customer_age` has 22.
+- If no part of a collection's name qualifies as its short name, its folder and ending count too, so `sales/2026.csv` is compared as the words sales and csv.
 - A key of three or more fields is refused.
 - "Equally well" means the same whole-number score. A target that's one point behind is a runner-up.
-- Proposals with equal scores, and tied targets, are in the order of their names.
+- Proposals with equal scores, and tied targets, are in the order of their whole names.
 - A link needs at least one value in common, whatever the options say.
 - A collection may refer to itself, but a key isn't linked to itself.
 - A key that's given twice, even with its fields swapped, counts once, in the order it was first given. That order is how its links are written, and changes no score.

@@ -20,9 +20,14 @@ const counting_prefixes: List<Text> = ["n", "no", "num", "number"]
 // At the end of a name, these point at another record of the same collection.
 const hierarchy_words: List<Text> = ["parent", "manager", "supervisor", "previous", "next"]
 
+const file_endings: List<Text> = ["csv", "tsv", "txt", "json", "jsonl", "parquet"]
+const folder_separators = ascii_set(`/\`)
+
 // A field's name, and its collection's, taken apart once for all the comparisons.
 pub type Name {
+  // The whole name only tells collections apart. It's the short name that's compared.
   collection: Text,
+  short_name: Text,
   field: Text,
   collection_stems: List<Text>,
   field_stems: List<Text>,
@@ -41,12 +46,14 @@ pub fn Name.of(collection: Str, field: Str, is_key: Bool) -> Name {
   claim result.is_key == is_key
 
   words = words_of(field)
-  collection_words = words_of(collection)
+  short_name = short_name_of(collection)
+  collection_words = words_of(short_name)
   is_reference = words.any(word => reference_words.has(word))
   is_count = words is [first, _, ..] and counting_prefixes.has(first)
 
   Name {
     collection,
+    short_name,
     field,
     collection_stems: stems_of(collection_words, table_words),
     field_stems: stems_of(words, reference_words + filler_words),
@@ -96,8 +103,8 @@ pub fn Name.similarity_to(self, key: Name) -> Percent {
 pub fn Name.suggests_collection_of(self, key: Name) -> Bool {
   if @collection == key.collection and @ends_in_hierarchy_word(key) { return true }
 
-  // A collection such as table or data_2 has no word for what it holds, so it takes its full name.
-  kind = key.collection_stems.last() else return @spells([stem_of(unicode.lower(key.collection))])
+  // A short name such as table or data_2 has no word for what it holds, so it takes its whole text.
+  kind = key.collection_stems.last() else return @spells([stem_of(unicode.lower(key.short_name))])
   if @overlap_with_collection_of(key) == 100 { return true }
 
   // In order_lines, the word line is likelier to mean the record itself than one of invoice_lines.
@@ -188,6 +195,15 @@ fn is_abbreviation(short: Str, word: Str) -> Bool {
   }
 
   found == short.size
+}
+
+// Leaves aside a collection's folder, its schema and its file's ending, as in export/dbo.users.csv.
+fn short_name_of(collection: Str) -> Str {
+  path = collection.split_in(folder_separators)
+  file = path[path.size - 1]
+  (start, ending) = file.cut_last('.')
+  rest = if ending is some(text) and file_endings.has(text.lower_ascii()) { start } else { file }
+  rest.split('.').list().last_where(part => part.chars.any(unicode.is_letter)) else collection
 }
 
 // A single letter is a prefix, as in o_custkey, unless it's all that the name has.

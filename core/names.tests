@@ -12,6 +12,29 @@ test "a name is split into words, however it's written" {
   expect words_of("ÉlèveID") == ["élève", "id"]
 }
 
+test short_name_of {
+  "users"                 => "users"
+  "export/dbo.users.CSV"  => "users"
+  `C:\v1.2/old\users.tsv` => "users"
+  "shop.public.Users_2"   => "Users_2"
+  "users.2026.01.jsonl"   => "users"
+  "users..txt"            => "users"
+  "école.生徒.parquet"    => "生徒"
+
+  // Just one ending is left aside, and only if it's a known one that comes last, after a dot.
+  "users.backup"          => "backup"
+  "users.json.csv"        => "json"
+  "users.csv.1"           => "csv"
+  "export/csv"            => "csv"
+  "users_csv"             => "users_csv"
+
+  // No part has a letter.
+  "sales/2026.csv"        => "sales/2026.csv"
+  "users/"                => "users/"
+  ".csv"                  => ".csv"
+  ""                      => ""
+}
+
 test "a word and its plural have one stem" {
   (one, many) = each(
     ("user", "users"),
@@ -103,6 +126,7 @@ test suggests {
   "old_orders.original_order_id*", "orders.id"      => true
   "steps.next_id*", "steps.id"                      => true
   "layouts.table_id*", "table.table_id"             => true
+  "layouts.table_id*", "export/table.table_id"      => true
 
   "wards.row_id*", "patients.row_id"                => false
   "wards.row_id*", "wards.id"                       => false

@@ -81,7 +81,11 @@ fn plainly_named(edit rng: random.Rng) -> List<Collection> {
     distinct = [2, 7, 40][rng.below(3)]
     others = fields.map(field => column(field, 40, i => i % distinct + 1))
     var collection = numbered(name, key, 40, others)
-    if fields.size > 0 and rng.below(3) == 0 { collection.keys.push([fields[0], key]) }
+    for field in fields {
+      if rng.below(3) == 0 { collection.keys.push([field]) }
+      if rng.below(9) == 0 { collection.keys.push([field, key]) }
+    }
+
     collection
   })
 }
