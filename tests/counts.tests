@@ -1,6 +1,8 @@
 // Names that state a count or a fact, and those that only look as if they do.
 
-import ./exports { Column, column, keyed, numbered, shown, unkeyed }
+import random
+import references { Collection, Evidence, Options }
+import ./exports { Column, all_links, column, keyed, numbered, one_of, shown, unkeyed }
 
 fn one_to_seven(names: [Text]) -> List<Column> {
   names.map(name => column(name, 70, i => i % 7 + 1))
@@ -39,4 +41,78 @@ test "a link isn't taken for a count because it ends in s, or has a word such as
     "notes.users_id -> users.id: score 91, many to one, exact",
     "notes.max_bid_id -> bids.id: score 60, many to one, exact",
   ]
+}
+
+// Each is a word and its plural.
+const kinds: List<(Text, Text)> = [
+  ("user", "users"),
+  ("category", "categories"),
+  ("address", "addresses"),
+  ("status", "statuses"),
+  ("campus", "campuses"),
+  ("order_item", "order_items"),
+  ("manager", "managers"),
+]
+
+// A star stands for the word, and a plus for its plural.
+const count_styles: List<Text> = [
+  "+", "+_2", "max_+", "daily_active_+", "*_+", "parent_+", "*_count", "*_id_count", "+_ids_count",
+  "*_ref_count", "is_*", "is_*_id", "has_*_id", "has_+_fk", "has_*_ids", "has_*_manager_id",
+  "is_parent_key",
+]
+
+const link_styles: List<Text> = [
+  "*", "main_*", "*_id", "+_id", "*_ids", "max_*_id", "+_ref", "fk_+", "id_+", "count_*_id",
+  "*_is_id", "main_has_*_id",
+]
+
+fn spelled(edit rng: random.Rng, style: Str, kind: (Text, Text)) -> Text {
+  name = style.replace("*", kind.0).replace("+", kind.1)
+  match rng.below(3) {
+    0 => name
+    1 => name.upper_ascii().replace("_", " ")
+    else => name.split('_').map(word => "{word[..1].upper_ascii()}{word[1..]}").join("")
+  }
+}
+
+// The evidence for each link from the field to the target, whose key is one field or two. The field
+// is in that collection or in another, and may be a flag, a counter or use the whole key.
+fn evidence_of(field: Str, target: Str, seed: u32) -> List<Evidence> {
+  var rng = random.new(seed)
+  distinct = [2, 7, 60][rng.below(3)]
+  cells = column(field, 120, i => i % distinct + 1)
+  (tenants, ids) =
+    (column("tenant", 120, i => i % 2 + 1000), column("id", 120, i => (i - 1) % 60 + 1))
+  key: List<Text> = if rng.below(2) == 0 { ["id"] } else { ["tenant", "id"] }
+  collections: List<Collection> = if rng.below(2) == 0 {
+    [Collection { ..keyed(target, [tenants, ids, cells]), keys: [key] }]
+  } else {
+    [
+      Collection { ..keyed(target, [tenants, ids]), keys: [key] },
+      unkeyed("notes", [tenants, cells]),
+    ]
+  }
+
+  all_links(collections, Options { min_score: 0, min_containment: 0 })
+    .filter(link => link.source.fields.last() == Text(field))
+    .map(link => link.evidence)
+}
+
+test "a name that states a count or a fact does no more for a link than rating does" (seed: u32) {
+  var rng = random.new(seed)
+  kind = kinds[rng.below(kinds.size)]
+  field = spelled(edit rng, one_of(edit rng, count_styles), kind)
+  evidence = evidence_of(field, kind.1, seed)
+  expect evidence.size == 1
+  expect evidence == evidence_of("rating", kind.1, seed)
+  expect evidence == evidence_of("num_{kind.1}", kind.1, seed)
+}
+
+test "any other name that has the target's word is a hint" (seed: u32) {
+  var rng = random.new(seed)
+  kind = kinds[rng.below(kinds.size)]
+  field = spelled(edit rng, one_of(edit rng, link_styles), kind)
+  notes = unkeyed("notes", one_to_seven([field]))
+  [link] = all_links([notes, numbered(kind.1, "id", 7)]) else panic("{field} should be a link")
+  expect link.evidence.clues[0].name_similarity >= 30
 }
