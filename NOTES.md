@@ -1,9 +1,9 @@
 # Notes
 
 ## Open questions
+- **Should a count be proposed for a key that has the same words?** It is, since counts are to be judged as `num_users` was, and that's 70% like a key called `user_id`. So with the values 1 to 7, `users` and `num_users` are both proposed for users.user_id at 64, though not for users.id. `max_users` is proposed for neither. Giving them nothing would lose real links such as orders.days -> terms.days, unless just the same spelling still counted.
 - **Does rule 9 cover row numbers that aren't a key by themselves?** No, they're judged like any other field. So wards.(tenant_id, row_id) is proposed for drugs.(tenant_id, row_id), as is a `row_id` that isn't given as a key. Covering them would lose real links that only share a key's names, such as (order_id, seq).
 - **Is a word such as id enough when the rest of the name suggests something else?** Yes, if the values fill the key. So `document_id` is proposed for an unrelated views.id of the same size, though only as a runner-up if documents is there too. Asking for more would lose `author_id` -> users.id.
-- **May a flag or a count be proposed if its name has the target's word?** Yes. `max_users`, `premium_user`, `has_user_id` and `user_id_count` can each be proposed for users.id, and `has_manager_id` for its own collection. Taking max, has and count always to mean a fact would lose links such as `max_bid_id` and `stock_count_id`.
 - **Which of two keys refers to the other, if the scores say one and the names the other?** Both are proposed. So if some profiles have no user, users.id -> profiles.user_id is shown as well as the real link, and may come first. Letting the names decide would hide it, but then a misleading name would hide a real link.
 - **Is a run of more than 31 numbers a counter if it fills a key?** No, so weeks 1 to 52 are proposed for 50 states. Calling it one would lose every link that uses a whole key and has no hint in its name.
 - **Should `read_csv` drop columns that have no name?** It keeps them, so `discover` refuses a spreadsheet with two blank headings, as having a repeated field. Dropping them could lose data unseen.
@@ -31,6 +31,7 @@
 - Both meanings of the spec's "coverage" count toward the score: how much of a field is in the key (`containment`), and how much of the key the field uses (`coverage`).
 - A name gives a hint if its `name_similarity` is 30 or more, which is what a word such as id earns. `customer_age` has 22.
 - If no part of a collection's name qualifies as its short name, its folder and ending count too, so `sales/2026.csv` is compared as the words sales and csv.
+- The words such as id are id, fk, ref, key, uuid, guid and by. Of their plurals, only ids keeps a name from being a count, and only as a word by itself. So `api_keys`, `userids` and `userIDs`, whose words are user, i and ds, are counts.
 - A key of three or more fields is refused.
 - "Equally well" means the same whole-number score. A target that's one point behind is a runner-up.
 - Proposals with equal scores, and tied targets, are in the order of their whole names.

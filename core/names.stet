@@ -48,8 +48,12 @@ pub fn Name.of(collection: Str, field: Str, is_key: Bool) -> Name {
   words = words_of(field)
   short_name = short_name_of(collection)
   collection_words = words_of(short_name)
-  is_reference = words.any(word => reference_words.has(word))
-  is_count = words is [first, _, ..] and counting_prefixes.has(first)
+
+  // has_manager_id and user_id_count only say something about an id.
+  is_fact = words is ["is" | "has", ..] | [.., "count"]
+  is_reference = not is_fact and words.any(word => reference_words.has(word))
+  is_count = (words is [first, _, ..] and counting_prefixes.has(first))
+    or (words is [.., last] and is_plural(last) and not words.has("ids"))
 
   Name {
     collection,
@@ -211,6 +215,12 @@ fn stems_of(words: [Text], ignored: [Text]) -> List<Text> {
   words
     .filter(word => not ignored.has(word) and (word.size > 1 or words.size == 1))
     .map(word => stem_of(word))
+}
+
+fn is_plural(word: Str) -> Bool {
+  word.ends_with("s")
+    and word.last_bytes(2) is not "ss" | "us" | "is"
+    and word is not "series" | "species"
 }
 
 // Gives a word and its plural the same stem, which needn't be a word itself.

@@ -93,6 +93,27 @@ test similarity {
   "orders.order_number", "orders.id"             => 0
   "orders.order_id*", "customers.id"             => 0
   "order_lines.line_no", "product_lines.id"      => 0
+
+  // It states a count or a fact, which can only be like a key with the same words.
+  "stats.users", "users.id"                      => 0
+  "stats.user_id_count", "users.user_id"         => 0
+  "stats.max_users", "users.user_id"             => 0
+  "stats.num_users", "users.user_id"             => 70
+  "stats.users", "users.user_id"                 => 70
+  "orders.days", "terms.days"                    => 70
+}
+
+test is_plural {
+  "users"      => true
+  "statuses"   => true
+  "cafés"      => true
+  "miniseries" => true
+  "user"       => false
+  "address"    => false
+  "status"     => false
+  "analysis"   => false
+  "series"     => false
+  "species"    => false
 }
 
 test "a name that measures a collection doesn't suggest it" {
@@ -129,6 +150,7 @@ test suggests {
   "layouts.table_id*", "export/table.table_id"      => true
 
   "wards.row_id*", "patients.row_id"                => false
+  "stats.emp_id_count*", "employees.id"             => false
   "wards.row_id*", "wards.id"                       => false
   "steps.next_id*", "tasks.id"                      => false
   "table1.row_id*", "table2.row_id"                 => false

@@ -82,7 +82,7 @@ fn evidence_of(field: Str, target: Str, seed: u32) -> List<Evidence> {
   distinct = [2, 7, 60][rng.below(3)]
   cells = column(field, 120, i => i % distinct + 1)
   (tenants, ids) =
-    (column("tenant", 120, i => i % 2 + 1000), column("id", 120, i => (i - 1) % 60 + 1))
+    (column("tenant", 120, i => 1000 + (i - 1) / 60), column("id", 120, i => (i - 1) % 60 + 1))
   key: List<Text> = if rng.below(2) == 0 { ["id"] } else { ["tenant", "id"] }
   collections: List<Collection> = if rng.below(2) == 0 {
     [Collection { ..keyed(target, [tenants, ids, cells]), keys: [key] }]
@@ -102,10 +102,11 @@ test "a name that states a count or a fact does no more for a link than rating d
   var rng = random.new(seed)
   kind = kinds[rng.below(kinds.size)]
   field = spelled(edit rng, one_of(edit rng, count_styles), kind)
-  evidence = evidence_of(field, kind.1, seed)
+  layout = u32(rng.below(1_000_000))
+  evidence = evidence_of(field, kind.1, layout)
   expect evidence.size == 1
-  expect evidence == evidence_of("rating", kind.1, seed)
-  expect evidence == evidence_of("num_{kind.1}", kind.1, seed)
+  expect evidence == evidence_of("rating", kind.1, layout)
+  expect evidence == evidence_of("num_{kind.1}", kind.1, layout)
 }
 
 test "any other name that has the target's word is a hint" (seed: u32) {

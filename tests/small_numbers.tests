@@ -75,9 +75,13 @@ test "a word such as manager still ends a name before words that are left aside"
     + [one_of(edit rng, hierarchy_words)]
     + up_to_two_of(edit rng, words_left_aside)
 
+  // But manager_badges ends in a plural and has no word such as id, so it's a count.
+  is_count = words is [.., "badges"] and not words.any(word => word is "id" | "ref")
+  like: List<Text> = if is_count { ["num", "users"] } else { ["manager", "id"] }
+
   distinct_values = 2 + rng.below(30)
   expect own_links(words, distinct_values)[0].evidence
-    == own_links(["manager", "id"], distinct_values)[0].evidence
+    == own_links(like, distinct_values)[0].evidence
 }
 
 test "unrelated collections aren't linked by their row numbers" {
