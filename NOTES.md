@@ -6,7 +6,6 @@
 - **Is a word such as id enough when the rest of the name suggests something else?** Yes, if the values fill the key. So `document_id` is proposed for an unrelated views.id of the same size, though only as a runner-up if documents is there too. Asking for more would lose `author_id` -> users.id.
 - **Which of two keys refers to the other, if the scores say one and the names the other?** Both are proposed. So if some profiles have no user, users.id -> profiles.user_id is shown as well as the real link, and may come first. Letting the names decide would hide it, but then a misleading name would hide a real link.
 - **Is a run of more than 31 numbers a counter if it fills a key?** No, so weeks 1 to 52 are proposed for 50 states. Calling it one would lose every link that uses a whole key and has no hint in its name.
-- **Should `read_csv` drop columns that have no name?** It keeps them, so `discover` refuses a spreadsheet with two blank headings, as having a repeated field. Dropping them could lose data unseen.
 - **Is a rating still a "simple counter" if some of its numbers are missing?** Yes, if those that it shares with the key lie within a range of 31, it fills at least half of that range, and its name gives no hint. So a real link to most of a few small ids is missed without a hint, as a link to all of them already was.
 - **May a flag or a counter whose name gives no hint be half of a link?** Only if more than its numbers say so. A quarter of the pairs that the key's values could make have to be missing from it, and the link has to avoid all those gaps, with more than 31 distinct pairs. The field has to use nine tenths of its half of the key. And at least five pairs have to fall into the gaps, on average, if their halves are shuffled.
 - **Is one word in common with the target enough for a rating to be half of a link?** No. By itself, `store_rating` isn't linked to stores, so (tenant_id, store_rating) isn't either. A real pair with such a name, as (order_id, order_line_seq) may be, then has to avoid the key's gaps, or needs a lower `min_score`.
@@ -26,6 +25,7 @@
 8. A flag or a counter isn't linked to its own collection just because its name has a word such as manager before the word that says what it is.
 9. A collection's own row numbers aren't proposed as a link, by default, unless their name suggests the target's collection.
 10. Putting a folder or a schema before a name such as `users`, or a file's ending such as `.csv` after it, changes no link, score or tie.
+11. Reading CSV never drops a column that has a value.
 
 ## Other rules
 - Both meanings of the spec's "coverage" count toward the score: how much of a field is in the key (`containment`), and how much of the key the field uses (`coverage`).
@@ -47,4 +47,5 @@
 - A whole number may have a sign, leading zeros, spaces around it, and a point with only zeros after it.
 - Only values that are on both sides count toward a cardinality, so a repeated orphan doesn't make a link many to one.
 - Orphans are listed with whole numbers first, by value, and then other texts by their bytes.
+- In CSV, a heading or a cell of just spaces isn't empty. A key that names the empty field keeps every column with an empty heading, since it can't say which it means.
 - An empty text in a row that the caller builds is a value. Only `none` is null.

@@ -139,7 +139,8 @@ pub fn discover(collections: [Collection], options: Options = Options {}) -> Lis
 }
 
 // Reads a collection from CSV text whose first row names the fields. A cell is null if it's spelled
-// as one of `nulls`.
+// as one of `nulls`. A column with an empty heading is dropped if all its cells are empty or null,
+// unless a key names it.
 pub fn read_csv(
   name: Str,
   text: Str,
@@ -152,5 +153,5 @@ pub fn read_csv(
     rows.push(reader.row.map(cell => if nulls.has(cell) { none } else { some(cell) }))
   }
 
-  Collection { name, fields: reader.names, rows, keys }
+  records.without_blank_columns(Collection { name, fields: reader.names, rows, keys })
 }

@@ -46,6 +46,7 @@ Problem is Shown {
   fn text(self) -> Text {
     explanation = match @reason {
       :repeated_collection => "another collection has the same name"
+      :repeated_field("") => "two fields have no name"
       :repeated_field(field) => "two fields are named {field}"
       :wrong_row_size(row) => "rows[{row}] doesn't have one cell for each field"
       :wrong_key_size(key) => "a key needs one or two fields, but ({key.join(", ")}) has {key.size}"
@@ -136,6 +137,21 @@ fn first_repeat(names: [Text]) -> Text? {
   }
 
   none
+}
+
+// Leaves out each column that has no name and no text in any cell, unless a key names it.
+pub fn without_blank_columns(take collection: Collection) -> Collection {
+  kept = List.filled_by(collection.fields.size, at => at).filter(at => {
+    not collection.fields[at].is_empty()
+      or collection.keys.any(key => key.has(""))
+      or collection.rows.any(row => row[at] is some(text) and not text.is_empty())
+  })
+
+  if kept.size == collection.fields.size { return collection }
+
+  collection.fields = kept.map(at => collection.fields[at])
+  for edit row in collection.rows { row = kept.map(at => row[at]) }
+  collection
 }
 
 // What the claims mean by a place's values: those of each row that has no null there.
