@@ -141,17 +141,52 @@ fn first_repeat(names: [Text]) -> Text? {
 
 // Leaves out each column that has no name and no text in any cell, unless a key names it.
 pub fn without_blank_columns(take collection: Collection) -> Collection {
+  spec given = old collection
+
+  // No column that has a value is lost or changed.
+  claim every at in 0..given.fields.size {
+    if given.has_value_at(at) {
+      any to in 0..result.fields.size { result.has_column_of(given, at, to) }
+    }
+  }
+
+  // Each column that's left was given, and has a name, a value or a key.
+  claim every to in 0..result.fields.size {
+    any at in 0..given.fields.size {
+      result.has_column_of(given, at, to)
+        and (given.fields[at] != ""
+          or given.has_value_at(at)
+          or any key in given.keys { key.has("") })
+    }
+  }
+
   kept = List.filled_by(collection.fields.size, at => at).filter(at => {
     not collection.fields[at].is_empty()
       or collection.keys.any(key => key.has(""))
       or collection.rows.any(row => row[at] is some(text) and not text.is_empty())
   })
 
+  prove every at in 0..given.fields.size {
+    if given.has_value_at(at) { kept.has(at) }
+  }
+
   if kept.size == collection.fields.size { return collection }
 
   collection.fields = kept.map(at => collection.fields[at])
   for edit row in collection.rows { row = kept.map(at => row[at]) }
+  prove every to, at in kept { collection.has_column_of(given, at, to) }
   collection
+}
+
+spec fn Collection.has_value_at(self, at: Int) -> Bool {
+  any row in @rows { row.get(at) is some(some(text)) and text != "" }
+}
+
+// This collection's column at `to` has the name and all the cells of the other's at `at`.
+spec fn Collection.has_column_of(self, other: Collection, at: Int, to: Int) -> Bool {
+  @fields.get(to) == other.fields.get(at)
+    and @rows.size == other.rows.size
+    and every row in 0..@rows.size { @rows[row].get(to) == other.rows[row].get(at) }
 }
 
 // What the claims mean by a place's values: those of each row that has no null there.
