@@ -2,17 +2,6 @@
 
 ## Open questions
 - **Should a count be proposed for a key that has the same words?** It is, since counts are to be judged as `num_users` was, and that's 70% like a key called `user_id`. So with the values 1 to 7, `users` and `num_users` are both proposed for users.user_id at 64, though not for users.id. `max_users` is proposed for neither. Giving them nothing would lose real links such as orders.days -> terms.days, unless just the same spelling still counted.
-- **Does rule 9 cover row numbers that aren't a key by themselves?** No, they're judged like any other field. So wards.(tenant_id, row_id) is proposed for drugs.(tenant_id, row_id), as is a `row_id` that isn't given as a key. Covering them would lose real links that only share a key's names, such as (order_id, seq).
-- **Is a word such as id enough when the rest of the name suggests something else?** Yes, if the values fill the key. So `document_id` is proposed for an unrelated views.id of the same size, though only as a runner-up if documents is there too. Asking for more would lose `author_id` -> users.id.
-- **Which of two keys refers to the other, if the scores say one and the names the other?** Both are proposed. So if some profiles have no user, users.id -> profiles.user_id is shown as well as the real link, and may come first. Letting the names decide would hide it, but then a misleading name would hide a real link.
-- **Is a run of more than 31 numbers a counter if it fills a key?** No, so weeks 1 to 52 are proposed for 50 states. Calling it one would lose every link that uses a whole key and has no hint in its name.
-- **Is a rating still a "simple counter" if some of its numbers are missing?** Yes, if those that it shares with the key lie within a range of 31, it fills at least half of that range, and its name gives no hint. So a real link to most of a few small ids is missed without a hint, as a link to all of them already was.
-- **May a flag or a counter whose name gives no hint be half of a link?** Only if more than its numbers say so. A quarter of the pairs that the key's values could make have to be missing from it, and the link has to avoid all those gaps, with more than 31 distinct pairs. The field has to use nine tenths of its half of the key. And at least five pairs have to fall into the gaps, on average, if their halves are shuffled.
-- **Is one word in common with the target enough for a rating to be half of a link?** No. By itself, `store_rating` isn't linked to stores, so (tenant_id, store_rating) isn't either. A real pair with such a name, as (order_id, order_line_seq) may be, then has to avoid the key's gaps, or needs a lower `min_score`.
-- **Which words of a two-field key are left aside after a word such as manager?** Just those of the field that's being compared. So against (firm, id), `manager_firm` suggests `firm`, and not `id`.
-- **Does part of a collection's name suggest it, for a counting key?** Only its last word does, which says what it holds. So `user_id` suggests auth_users, and not user_settings. If both collections end in the same word, as order_lines and invoice_lines do, it takes the whole name. And a key that's named for its own collection, as order_items.order_item_id is, doesn't suggest orders.
-- **Are row numbers still a counter if they have gaps or repeats?** Yes, if they fill at least half their range, and no more than about a tenth are repeats. Against a collection that their name doesn't suggest, they're then scored as a counter, whatever the shared values look like. If more than half the rows were deleted, a shared name such as `row_id` can get them proposed.
-- **Does rule 9 cover half of a two-field link?** Yes, so documents.(id, current_version) isn't proposed for versions.(document_id, version) by default.
 
 ## Rules that must always hold
 1. A link that's called exact has no orphaned value, apart from nulls.
@@ -23,7 +12,7 @@
 6. A flag or a simple counter isn't proposed just because its small numbers are also in a key.
 7. The order of my collections, fields and rows doesn't change what's proposed.
 8. A flag or a counter isn't linked to its own collection just because its name has a word such as manager before the word that says what it is.
-9. A collection's own row numbers aren't proposed as a link, by default, unless their name suggests the target's collection.
+9. A collection's own row numbers, in a field that's given as a key by itself, aren't proposed as a link or half of one, by default, unless their name suggests the target's collection.
 10. Putting a folder or a schema before a name such as `users`, or a file's ending such as `.csv` after it, changes no link, score or tie.
 11. Reading CSV never drops a column that has a value.
 
@@ -41,7 +30,13 @@
 - A two-field key is only a target as a pair. To have one of its fields tried alone, give that as a key too.
 - If two keys fit each other, the direction that scores less has its score halved, and is marked `is_backward`. Both stand if they score the same, or if the one that scores less has the better name, beyond a word such as id.
 - In a pair, the weaker field makes up three quarters of the score. But if either is a flag or a counter whose name gives no hint, the score is at most 49.
+- A flag or a counter whose name gives no hint is only half of a link if more than its numbers say so. A quarter of the pairs that the key's values could make have to be missing from it, and the link has to avoid all those gaps, with more than 31 distinct pairs. The field has to use nine tenths of its half of the key. And at least five pairs have to fall into the gaps, on average, if their halves are shuffled.
+- One word in common with the target is no hint in a pair either, so (tenant_id, store_rating) isn't linked to stores. A real pair with such a name, as (order_id, order_line_seq) may be, has to avoid the key's gaps, or needs a lower `min_score`.
 - Ordinary numbers in a pair are only distinctive for avoiding a key's gaps if they pass the same test for luck as a flag.
+- A field whose name gives no hint is a counter if the numbers that it shares with the key lie within a range of 31, and it fills at least half of that range.
+- Row numbers are still a counter with gaps or repeats, if they fill at least half their range, and no more than about a tenth are repeats. That holds against any collection that their name doesn't suggest, whatever the shared values look like.
+- If a counting key's collection ends in the same word as the target's, as order_lines and invoice_lines do, it takes the whole short name to suggest the target. And a key that's named for its own collection, as order_items.order_item_id is, doesn't suggest orders.
+- After a word such as manager, the only words of a two-field key that are left aside are those of the field that's being compared. So against (firm, id), `manager_firm` suggests `firm`, and not `id`.
 - Digits and punctuation in a name only separate its words, so `level1` and `level2` are equally like `level_id`. But a name with a number isn't like a key's name that has some other number, so `column2` isn't like `column1`.
 - A stray is a text among numbers, or a number that's far from the rest. Among up to 31 distinct values, that's further from 0 than 31 and than twice their count. Among more, it's further from the middle one than their count. A stray is still matched, or listed as an orphan.
 - A whole number may have a sign, leading zeros, spaces around it, and a point with only zeros after it.

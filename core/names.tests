@@ -151,6 +151,8 @@ test suggests {
 
   "wards.row_id*", "patients.row_id"                => false
   "stats.emp_id_count*", "employees.id"             => false
+  "salaries.emp_no*", "employees.emp_no"            => false
+  "invoices.order_id*", "order_header.order_id"     => false
   "wards.row_id*", "wards.id"                       => false
   "steps.next_id*", "tasks.id"                      => false
   "table1.row_id*", "table2.row_id"                 => false
