@@ -1,10 +1,12 @@
 # Notes
 
 ## Open questions
-- **Should a count be proposed for a key that has the same words?** It is, since counts are to be judged as `num_users` was, and that's 70% like a key called `user_id`. So with the values 1 to 7, `users` and `num_users` are both proposed for users.user_id at 64, though not for users.id. `max_users` is proposed for neither. Giving them nothing would lose real links such as orders.days -> terms.days, unless just the same spelling still counted.
+None.
 
 ## Rules that must always hold
-1. A link that's called exact has no orphaned value, apart from nulls.
+These hold with any allowances.
+
+1. A link that's called exact has no orphaned value, apart from nulls, and nothing respelled.
 2. I'm shown every orphaned value of a link, and nothing that's really in the key is called an orphan.
 3. A two-field link is tested as pairs: both values have to be in the same row of the target.
 4. If a field fits several targets equally well, I'm shown all of them.
@@ -15,16 +17,20 @@
 9. A collection's own row numbers, in a field that's given as a key by itself, aren't proposed as a link or half of one, by default, unless their name suggests the target's collection.
 10. Putting a folder or a schema before a name such as `users`, or a file's ending such as `.csv` after it, changes no link, score or tie.
 11. Reading CSV never drops a column that has a value.
+12. Every value of a link that isn't in the key as spelled is shown just once, as respelled or as an orphan, with the right number of rows.
+13. A respelled value is shown with every key value that differs from it only in ways that I allowed, and with no other.
+14. An allowance never changes the cardinality of an exact link, or stops it being exact.
 
 ## Other rules
 - Both meanings of the spec's "coverage" count toward the score: how much of a field is in the key (`containment`), and how much of the key the field uses (`coverage`).
 - A name gives a hint if its `name_similarity` is 30 or more, which is what a word such as id earns. `customer_age` has 22.
 - If no part of a collection's name qualifies as its short name, its folder and ending count too, so `sales/2026.csv` is compared as the words sales and csv.
 - The words such as id are id, fk, ref, key, uuid, guid and by. Of their plurals, only ids keeps a name from being a count, and only as a word by itself. So `api_keys`, `userids` and `userIDs`, whose words are user, i and ds, are counts.
+- A count is still compared with the name of the key's field, so that a link such as orders.days -> terms.days is found. With the values 1 to 7, `users` and `num_users` are proposed for users.user_id at 64, though not for users.id. `max_users` is proposed for neither.
 - A key of three or more fields is refused.
 - "Equally well" means the same whole-number score. A target that's one point behind is a runner-up.
 - Proposals with equal scores, and tied targets, are in the order of their whole names.
-- A link needs at least one value in common, whatever the options say.
+- A link needs at least one value in common, once they're cleaned, whatever the options say.
 - A collection may refer to itself, but a key isn't linked to itself.
 - A key that's given twice, even with its fields swapped, counts once, in the order it was first given. That order is how its links are written, and changes no score.
 - A two-field key is only a target as a pair. To have one of its fields tried alone, give that as a key too.
@@ -39,8 +45,10 @@
 - After a word such as manager, the only words of a two-field key that are left aside are those of the field that's being compared. So against (firm, id), `manager_firm` suggests `firm`, and not `id`.
 - Digits and punctuation in a name only separate its words, so `level1` and `level2` are equally like `level_id`. But a name with a number isn't like a key's name that has some other number, so `column2` isn't like `column1`.
 - A stray is a text among numbers, or a number that's far from the rest. Among up to 31 distinct values, that's further from 0 than 31 and than twice their count. Among more, it's further from the middle one than their count. A stray is still matched, or listed as an orphan.
-- A whole number may have a sign, leading zeros, spaces around it, and a point with only zeros after it.
-- Only values that are on both sides count toward a cardinality, so a repeated orphan doesn't make a link many to one.
-- Orphans are listed with whole numbers first, by value, and then other texts by their bytes.
+- In ordering values and judging their shape, a whole number may have a sign, leading zeros, spaces around it, and a point with only zeros after it. It has to fit in a signed 64 bits, or it counts as a text. The allowance for numbers has no such limit.
+- Only rows that refer or are referred to count toward a cardinality, so a repeated orphan doesn't make a link many to one.
+- Orphans are listed with whole numbers first, by value, and then other texts by their bytes. Two spellings of one number go by their bytes too.
+- An exact link is scored on the cleaned cells like any other, so an allowance may change its score, even to below `min_score`.
+- Allowances only clean cells. They don't apply to names, or to the spellings of `nulls` in `read_csv`.
 - In CSV, a heading or a cell of just spaces isn't empty. A key that names the empty field keeps every column with an empty heading, since it can't say which it means.
 - An empty text in a row that the caller builds is a value. Only `none` is null.
