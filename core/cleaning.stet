@@ -1,0 +1,45 @@
+// The ways in which two spellings of one value may differ, and the cleaned form that they share.
+
+import ./records { Collection }
+
+const blanks = ascii_set(" \t")
+
+pub data Allowances {
+  // Spaces and tabs at either end.
+  spaces: Bool = false,
+  // The case of the letters A to Z.
+  case: Bool = false,
+  // How a whole number is written, as in +7, 007 and 7.0.
+  numbers: Bool = false,
+}
+
+pub fn Allowances.are_off(self) -> Bool { not (@spaces or @case or @numbers) }
+
+pub fn Allowances.clean(self, text: Str) -> Text {
+  claim if @are_off() { result == text }
+
+  trimmed = if @spaces { text.trim_chars(blanks) } else { text }
+  lowered = if @case { trimmed.lower_ascii() } else { Text(trimmed) }
+  if @numbers and plain_number(lowered) is some(number) { number } else { lowered }
+}
+
+// Returns a copy of the collections with every cell cleaned.
+pub fn Allowances.clean_cells(self, collections: [Collection]) -> List<Collection> {
+  collections.map(collection => Collection {
+    name: collection.name,
+    fields: collection.fields,
+    rows: collection.rows.map(row => row.map(cell => cell.map(text => @clean(text)))),
+    keys: collection.keys,
+  })
+}
+
+// This works on the digits, since an id may be too long for any type of number.
+fn plain_number(text: Str) -> Text? {
+  is_negative = text.starts_with("-")
+  (digits, fraction) = text.trim_prefix(if is_negative { "-" } else { "+" }).cut('.')
+  if digits.is_empty() or not digits.bytes.all(digit => digit.is_digit()) { return none }
+  if fraction is some(places) and places.bytes.any(digit => digit != '0') { return none }
+
+  magnitude = digits.trim_start_chars("0")
+  if magnitude.is_empty() { "0" } else if is_negative { "-{magnitude}" } else { magnitude }
+}
