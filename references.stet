@@ -7,6 +7,7 @@
 pub module
 
 import csv
+import ./core/cleaning
 import ./core/dataset { Dataset }
 import ./core/links
 import ./core/percent
@@ -19,6 +20,7 @@ import ./core/search
 pub type Collection = records.Collection
 pub type Row = records.Row
 pub type Options = search.Options
+pub type Allowances = cleaning.Allowances
 pub type Problem = records.Problem
 pub type Reason = records.Reason
 
@@ -131,8 +133,14 @@ pub fn discover(collections: [Collection], options: Options = Options {}) -> Lis
     }
   }
 
+  // Links are found and scored on the cleaned cells, but measured on the cells as they're spelled.
   dataset = Dataset.of(collections)
-  candidates = search.candidates(dataset, options)
+  candidates = if options.allow.are_off() {
+    search.candidates(dataset, options)
+  } else {
+    search.candidates(Dataset.of(options.allow.clean_cells(collections)), options)
+  }
+
   measured = links.measure_all(dataset, candidates)
 
   ranking.rank(measured)

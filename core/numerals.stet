@@ -1,5 +1,5 @@
 // Which texts are whole numbers. That decides their order and their shape, but not whether they
-// match, since values are compared exactly as they're spelled.
+// match, which is up to the allowances in cleaning.stet.
 
 // Exports also write 7 as 7.0, or pad it with spaces.
 pub fn whole_number(text: Str) -> Int? {

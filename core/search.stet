@@ -2,6 +2,7 @@
 
 part pairs, plain, proofs/discounting, proofs/finding
 
+import ./cleaning { Allowances }
 import ./dataset { Dataset, parts_of }
 import ./links { Candidate, has_no_orphan }
 import ./names { Name }
@@ -19,6 +20,8 @@ pub data Options {
   min_score: Percent = default_min_score,
   // A link needs this share of the field's rows, or of its distinct values, to be in the key.
   min_containment: Percent = 50,
+  // The ways in which a field and its key may spell one value differently.
+  allow: Allowances = Allowances {},
 }
 
 // `partners` are the fields that this one makes a key with.

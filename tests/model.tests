@@ -1,7 +1,8 @@
 // Compares the package, on random collections, with a slow model that looks at rows directly.
 
 import random
-import references { Collection, Evidence, Link, Options, Percent, Place, Proposal, Row }
+import references { Allowances, Collection, Evidence, Link, Options, Percent, Place, Proposal, Row }
+import ./spellings { cleaned, untidy, with_cells }
 
 const field_names: List<Text> = ["id", "user_id", "line_no", "x"]
 const odd_values: List<Text> = ["", "01", "-1", "a", "ab", "true"]
@@ -259,6 +260,34 @@ test "the order of a key's fields changes no link, score or tie" (seed: u32) {
   }
 
   expect verdicts(swapped) == verdicts(collections)
+}
+
+test "every short text is cleaned as the model cleans it" {
+  allow = Allowances {
+    spaces: each(false, true),
+    case: each(false, true),
+    numbers: each(false, true),
+  }
+
+  var texts: List<Text> = [""]
+  for _ in 0..4 {
+    texts = texts.flat_map(text => " \t\n+-.07AzÉ".char_list().map(char => "{text}{char}"))
+    for text in texts { expect allow.clean(text) == cleaned(text, allow) }
+  }
+}
+
+// Leaves out what each link says about spellings.
+fn findings(links: [Link]) -> List<(Place, Place, Percent, Evidence)> {
+  links.map(link => (link.source, link.target, link.score, link.evidence))
+}
+
+test "allowances find what cleaning every cell first would" (seed: u32, options: Options) {
+  collections = untidy(world(seed), seed)
+  tidy = with_cells(collections, text => cleaned(text, options.allow))
+  found = references.discover(collections, options)
+  expected = references.discover(tidy, Options { ..options, allow: Allowances {} })
+  expect found.map(each => (findings(each.links), findings(each.runners_up)))
+    == expected.map(each => (findings(each.links), findings(each.runners_up)))
 }
 
 test "any collections are either refused or searched" (collections: List<Collection>) {
