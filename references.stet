@@ -30,6 +30,7 @@ pub type Link = links.Link
 pub type Place = records.Place
 pub type Cardinality = links.Cardinality
 pub type Orphan = links.Orphan
+pub type Respelled = links.Respelled
 pub type Evidence = scoring.Evidence
 pub type Clue = scoring.Clue
 pub type Shape = scoring.Shape
@@ -141,7 +142,7 @@ pub fn discover(collections: [Collection], options: Options = Options {}) -> Lis
     search.candidates(Dataset.of(options.allow.clean_cells(collections)), options)
   }
 
-  measured = links.measure_all(dataset, candidates)
+  measured = links.measure_all(dataset, candidates, options.allow)
 
   ranking.rank(measured)
 }

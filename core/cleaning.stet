@@ -23,6 +23,9 @@ pub fn Allowances.clean(self, text: Str) -> Text {
   if @numbers and plain_number(lowered) is some(number) { number } else { lowered }
 }
 
+// The cleaned form of a value, or of a pair.
+pub fn Allowances.form_of(self, values: [Text]) -> List<Text> { values.map(text => @clean(text)) }
+
 // Returns a copy of the collections with every cell cleaned.
 pub fn Allowances.clean_cells(self, collections: [Collection]) -> List<Collection> {
   collections.map(collection => Collection {

@@ -1,7 +1,9 @@
-// What a link really does in the records: its cardinality and its orphans. These are worked out
-// afresh from the two places, so they don't depend on how the link was found or scored.
+// What a link really does in the records: its cardinality, orphans and respelled values. These are
+// worked out afresh from the two places, so they don't depend on how the link was found or scored.
 
+import ./cleaning { Allowances }
 import ./dataset { Dataset }
+import ./matching { KeyIndex, Miss }
 import ./percent { Percent }
 import ./records { Collection, Place, values_at }
 import ./scoring { Evidence }
@@ -10,10 +12,14 @@ import ./sweep { Tally }
 // A link that the search thinks likely.
 pub data Candidate { source: Place, target: Place, evidence: Evidence }
 
-// A value, or a pair of them, that the source has and the target lacks.
+// A value, or a pair of them, that the source has and the target lacks in any allowed spelling.
 pub data Orphan { values: List<Text>, rows: Size }
 
-// A side is "many" if some value that's on both sides is in more than one of its rows.
+// A value or a pair that the target has only in other spellings, which are its `matches`.
+pub data Respelled { values: List<Text>, rows: Size, matches: List<List<Text>> }
+
+// A link is from many if several rows refer to one of the target's, and to many if one row refers
+// to several.
 pub table Cardinality | is_from_many: Bool | is_to_many: Bool {
   one_to_one          | false              | false
   many_to_one         | true               | false
@@ -29,13 +35,18 @@ pub data Link {
   evidence: Evidence,
   cardinality: Cardinality,
   orphans: List<Orphan>,
+  respelled: List<Respelled> = [],
 }
 
-pub fn Link.is_exact(self) -> Bool { @orphans.is_empty() }
+pub fn Link.is_exact(self) -> Bool { @orphans.is_empty() and @respelled.is_empty() }
 
 Link is Shown {
   fn text(self) -> Text {
-    fit = if @is_exact() { "exact" } else { @orphans.size.with_noun("orphan", "orphans") }
+    var flaws = List<Text>()
+    if not @orphans.is_empty() { flaws.push(@orphans.size.with_noun("orphan", "orphans")) }
+    if not @respelled.is_empty() { flaws.push("{@respelled.size} respelled") }
+
+    fit = if @is_exact() { "exact" } else { flaws.join(", ") }
     "{@source} -> {@target}: score {@score}, {@cardinality.name.replace("_", " ")}, {fit}"
   }
 }
@@ -77,71 +88,69 @@ pub spec fn is_measure_of(link: Link, candidate: Candidate, collections: [Collec
     and link.is_exact() == has_no_orphan(collections, link.source, link.target)
 }
 
-pub fn measure_all(dataset: Dataset, candidates: [Candidate]) -> List<Link> {
+pub fn measure_all(dataset: Dataset, candidates: [Candidate], allow: Allowances) -> List<Link> {
   claim result.size == candidates.size
   claim every at, link in result { is_measure_of(link, candidates[at], dataset.collections) }
 
-  // Many links may go to one large key, so each key is tallied just once.
-  var keys = Map<Place, Tally>()
+  // Many links may go to one large key, so each key is indexed just once.
+  var keys = Map<Place, KeyIndex>()
   for candidate in candidates {
-    invariant every place, key in keys { dataset.is_tally_of(key, place) }
+    invariant every place, key in keys { dataset.is_tally_of(key.tally, place) }
 
     if not keys.has(candidate.target) {
-      keys[candidate.target] = dataset.tally_at(candidate.target)
+      keys[candidate.target] = KeyIndex.of(dataset, candidate.target, allow)
     }
   }
 
   candidates.map(candidate => {
-    key = keys.get(candidate.target) else panic("every target was tallied")
-    measure(dataset, candidate, key)
+    key = keys.get(candidate.target) else panic("every target was indexed")
+    measure(dataset, candidate, key, allow)
   })
 }
 
-fn measure(dataset: Dataset, candidate: Candidate, key: Tally) -> Link {
+fn measure(dataset: Dataset, candidate: Candidate, key: KeyIndex, allow: Allowances) -> Link {
   require candidate.source.fields.size == candidate.target.fields.size
-  proved require dataset.is_tally_of(key, candidate.target)
+  proved require dataset.is_tally_of(key.tally, candidate.target)
   claim is_measure_of(result, candidate, dataset.collections)
 
   field = dataset.tally_at(candidate.source)
-  orphans = orphans_of(dataset, field, key, candidate.source.fields.size)
+  width = candidate.source.fields.size
+  misses = key.misses_of(dataset, field, width, allow)
   Link {
     source: candidate.source,
     target: candidate.target,
     score: candidate.evidence.score(),
     evidence: candidate.evidence,
-    cardinality: cardinality_of(field, key),
-    orphans,
+    cardinality: cardinality_of(field, key.tally, misses),
+    orphans: orphans_among(dataset, misses, width),
+    respelled: respelled_among(dataset, misses, width),
   }
 }
 
-fn orphans_of(dataset: Dataset, field: Tally, key: Tally, width: Size) -> List<Orphan> {
-  proved require every entry in field.entries { dataset.is_code(entry.code, width) }
-  claim result.all_distinct(orphan => orphan.values)
-  claim every entry in field.entries {
-    key.has(entry.code)
-      or any orphan in result { orphan.values == dataset.decoded(entry.code, width) }
-  }
-
-  claim every orphan in result {
-    any entry in field.entries {
-      not key.has(entry.code)
-        and orphan.values == dataset.decoded(entry.code, width)
-        and orphan.rows == entry.rows
-    }
-  }
-
-  sweep.missing_values(field, key).map(entry => {
-    Orphan { values: dataset.values_of(entry.code, width), rows: entry.rows }
+fn orphans_among(dataset: Dataset, misses: [Miss], width: Size) -> List<Orphan> {
+  misses.filter_map(miss => {
+    if not miss.matches.is_empty() { return none }
+    some(Orphan { values: dataset.values_of(miss.entry.code, width), rows: miss.entry.rows })
   })
 }
 
-fn cardinality_of(field: Tally, key: Tally) -> Cardinality {
-  claim result.is_from_many == any entry in field.entries { entry.rows > 1 and key.has(entry.code) }
-  claim result.is_to_many == any entry in key.entries { entry.rows > 1 and field.has(entry.code) }
+fn respelled_among(dataset: Dataset, misses: [Miss], width: Size) -> List<Respelled> {
+  misses.filter_map(miss => {
+    if miss.matches.is_empty() { return none }
+    some(Respelled {
+      values: dataset.values_of(miss.entry.code, width),
+      rows: miss.entry.rows,
+      matches: miss.matches.map(entry => dataset.values_of(entry.code, width)),
+    })
+  })
+}
 
+fn cardinality_of(field: Tally, key: Tally, misses: [Miss]) -> Cardinality {
   matches = sweep.shared_values(field, key)
   is_from_many = matches.any(found => field.entries[found.in_field].rows > 1)
+    or matching.share_a_row(misses, field)
   is_to_many = matches.any(found => key.entries[found.in_key].rows > 1)
+    or misses.any(miss => miss.refers_to_many())
   match (is_from_many, is_to_many) {
     (false, false) => :one_to_one
     (true, false) => :many_to_one

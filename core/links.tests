@@ -7,7 +7,7 @@ fn link_between(fields: Str, source_rows: [Text], target_rows: [Text]) -> Link {
   clue = Clue { name_similarity: 0, shape: :ordinary }
   evidence = Evidence { containment: 100, coverage: 100, spread: 100, clues: [clue] }
   candidate = Candidate { source: place("a", fields), target: place("b", fields), evidence }
-  measure_all(Dataset.of(collections), [candidate])[0]
+  measure_all(Dataset.of(collections), [candidate], Allowances {})[0]
 }
 
 fn cardinality(source_rows: [Text], target_rows: [Text]) -> Cardinality {
