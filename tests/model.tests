@@ -1,7 +1,9 @@
 // Compares the package, on random collections, with a slow model that looks at rows directly.
 
 import random
-import references { Allowances, Collection, Evidence, Link, Options, Percent, Place, Proposal, Row }
+import references {
+  Allowances, Collection, Evidence, Link, Options, Orphan, Percent, Place, Proposal, Respelled, Row,
+}
 import ./spellings { cleaned, untidy, with_cells }
 
 const field_names: List<Text> = ["id", "user_id", "line_no", "x"]
@@ -115,12 +117,15 @@ test "each link's orphans and cardinality are those of the rows" (seed: u32) {
 
 // Whole numbers come first, by their value, and then the other texts.
 fn sort_key(values: [Text]) -> List<(Int, Int, Text)> {
-  values.map(text => if text.to_int() is some(n) { (0, n, text) } else { (1, 0, text) })
+  values.map(text => {
+    number = cleaned(text, Allowances { spaces: true, numbers: true }).to_int()
+    if number is some(n) { (0, n, text) } else { (1, 0, text) }
+  })
 }
 
 // Each tenth of the sorted key earns the lesser of its share of the key and of the shared values.
 fn expected_spread(key: [List<Text>], shared: Set<List<Text>>) -> Int {
-  in_order = Set.of(key).keys().sorted_by(values => sort_key(values))
+  in_order = distinct_in_order(key)
   (size, bands) = (in_order.size, min(10, in_order.size))
   var credit = 0
   for at in 0..bands {
@@ -224,7 +229,7 @@ test "the order of collections, fields and rows changes nothing" (seed: u32) {
 
 test "nor does shuffling them, or the keys, with any options" (seed: u32, options: Options) {
   // A key that's given twice counts in the order it was first given, so this gives each just once.
-  var collections = world(seed)
+  var collections = if each(false, true) { untidy(world(seed), seed) } else { world(seed) }
   for edit collection in collections {
     collection.keys = collection.keys.group_by(key => key.sorted()).map((_, keys) => keys[0])
   }
@@ -290,7 +295,62 @@ test "allowances find what cleaning every cell first would" (seed: u32, options:
     == expected.map(each => (findings(each.links), findings(each.runners_up)))
 }
 
-test "any collections are either refused or searched" (collections: List<Collection>) {
-  proposals = references.discover(collections) catch _ { return }
+// The positions of the key's rows that a value or a pair refers to.
+fn referred_by(values: List<Text>, key: [List<Text>], allow: Allowances) -> List<Int> {
+  positions = List.filled_by(key.size, at => Int(at))
+  if key.has(values) { return positions.filter(at => key[at] == values) }
+
+  form = values.map(text => cleaned(text, allow))
+  positions.filter(at => key[at].map(text => cleaned(text, allow)) == form)
+}
+
+fn distinct_in_order(rows: [List<Text>]) -> List<List<Text>> {
+  Set.of(rows).keys().sorted_by(values => sort_key(values))
+}
+
+test "what a link reports is true of the rows as they're spelled" (seed: u32, allow: Allowances) {
+  collections = untidy(world(seed), seed)
+  for link in all_links(references.discover(collections, Options { min_score: 0, allow })) {
+    rows = values_at(collections, link.source)
+    key = values_at(collections, link.target)
+    var orphans = List<Orphan>(), respelled = List<Respelled>()
+    for values in distinct_in_order(rows).filter(each => not key.has(each)) {
+      count = rows.count(each => each == values)
+      matches = distinct_in_order(referred_by(values, key, allow).map(at => key[at]))
+      if matches.is_empty() {
+        orphans.push(Orphan { values, rows: count })
+      } else {
+        respelled.push(Respelled { values, rows: count, matches })
+      }
+    }
+
+    expect link.orphans == orphans
+    expect link.respelled == respelled
+    expect link.is_exact() == rows.all(values => key.has(values))
+
+    referred = rows.map(values => referred_by(values, key, allow))
+    in_all = referred.flat_map(positions => positions)
+    expect link.cardinality.is_from_many == (Set.of(in_all).size < in_all.size)
+    expect link.cardinality.is_to_many == referred.any(positions => positions.size > 1)
+  }
+}
+
+fn exact_links(collections: [Collection], allow: Allowances) -> List<(Place, Place, Int)> {
+  all_links(references.discover(collections, Options { min_score: 0, allow }))
+    .filter(link => link.is_exact())
+    .map(link => (link.source, link.target, Int(link.cardinality)))
+    .sorted()
+}
+
+test "an exact link stays exact, with the same cardinality" (seed: u32, allow: Allowances) {
+  collections = untidy(world(seed), seed)
+  expect exact_links(collections, allow) == exact_links(collections, Allowances {})
+}
+
+test "any collections are either refused or searched" (
+  collections: List<Collection>,
+  allow: Allowances,
+) {
+  proposals = references.discover(collections, Options { allow }) catch _ { return }
   expect proposals.all(proposal => not proposal.links.is_empty())
 }
