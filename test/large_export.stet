@@ -1,14 +1,23 @@
-// Searches a made-up shop, and fails unless it finds just the links that were planted. The argument
-// is the number of orders, and there are about four times as many rows in all.
+// Searches a made-up shop, and then an untidy copy with every allowance, and fails unless it finds
+// just the links that were planted. The argument is the number of orders, and there are about four
+// times as many rows in all.
 
 import random
-import references { Collection, Row }
+import references { Allowances, Collection, Options, Row }
 
 const planted: List<Text> = [
   "order_lines.order_id -> orders.id, exact",
   "order_lines.item -> products.sku, exact",
   "orders.customer_id -> customers.id, 1 orphaned",
   "returns.(order_id, line_no) -> order_lines.(order_id, line_no), exact",
+  "returns.order_id -> orders.id, exact",
+]
+
+const planted_in_untidy: List<Text> = [
+  "order_lines.order_id -> orders.id, 0 orphaned",
+  "order_lines.item -> products.sku, 0 orphaned",
+  "orders.customer_id -> customers.id, 1 orphaned",
+  "returns.(order_id, line_no) -> order_lines.(order_id, line_no), 0 orphaned",
   "returns.order_id -> orders.id, exact",
 ]
 
@@ -54,12 +63,9 @@ fn collection(
   Collection { name, fields: fields.words().map(field => Text(field)), rows, keys }
 }
 
-fn main() -> u8 {
-  order_count = if Env.args() is [count] { count.to_int() else return 2 } else { 100_000 }
-  collections = shop(order_count)
-
+fn links_in(collections: [Collection], allow: Allowances) -> List<Text> {
   start = Clock.monotonic()
-  proposals = references.discover(collections)
+  proposals = references.discover(collections, Options { allow })
   rows = collections.sum(each => each.rows.size)
   Console.print("{rows.with_commas()} rows in {Clock.monotonic() - start}")
 
@@ -69,5 +75,21 @@ fn main() -> u8 {
     "{link.source} -> {link.target}, {fit}"
   })
 
-  if found.sorted() == planted.sorted() { 0 } else { 1 }
+  found.sorted()
+}
+
+fn respell(text: Str) -> Text {
+  if text.to_int() is none { "{text.lower_ascii()}  " } else { "{text}.0" }
+}
+
+fn main() -> u8 {
+  order_count = if Env.args() is [count] { count.to_int() else return 2 } else { 100_000 }
+  var collections = shop(order_count)
+  if links_in(collections, Allowances {}) != planted.sorted() { return 1 }
+
+  edit lines = collections.first_where(each => each.name == "order_lines") else panic("no lines")
+  for edit line in lines.rows { line = line.map(cell => cell.map(text => respell(text))) }
+
+  everything = Allowances { spaces: true, case: true, numbers: true }
+  if links_in(collections, everything) == planted_in_untidy.sorted() { 0 } else { 1 }
 }
