@@ -50,9 +50,9 @@ pub fn discover(collections: [Collection], options: Options = Options {}) -> Lis
     }
   }
 
-  // Each link's orphans and cardinality are those of the records.
+  // Each link's orphans, respelled values and cardinality are those of the records.
   claim if succeeds {
-    every link in links_in(result) { link.is_true_of(collections) }
+    every link in links_in(result) { link.is_true_of(collections, options.allow) }
   }
 
   // Each link goes from a field or a pair to a declared key, and has the score of its evidence.

@@ -16,7 +16,7 @@ pub data Allowances {
 pub fn Allowances.are_off(self) -> Bool { not (@spaces or @case or @numbers) }
 
 pub fn Allowances.clean(self, text: Str) -> Text {
-  claim if @are_off() { result == text }
+  claim result == @cleaned(text)
 
   trimmed = if @spaces { text.trim_chars(blanks) } else { text }
   lowered = if @case { trimmed.lower_ascii() } else { Text(trimmed) }
@@ -24,7 +24,11 @@ pub fn Allowances.clean(self, text: Str) -> Text {
 }
 
 // The cleaned form of a value, or of a pair.
-pub fn Allowances.form_of(self, values: [Text]) -> List<Text> { values.map(text => @clean(text)) }
+pub fn Allowances.form_of(self, values: [Text]) -> List<Text> {
+  claim result == @form(values)
+
+  values.map(text => @clean(text))
+}
 
 // Returns a copy of the collections with every cell cleaned.
 pub fn Allowances.clean_cells(self, collections: [Collection]) -> List<Collection> {
@@ -45,4 +49,41 @@ fn plain_number(text: Str) -> Text? {
 
   magnitude = digits.trim_start_chars("0")
   if magnitude.is_empty() { "0" } else if is_negative { "-{magnitude}" } else { magnitude }
+}
+
+// Two values or pairs differ only in ways that are allowed.
+pub spec fn Allowances.are_alike(self, one: [Text], other: [Text]) -> Bool {
+  @form(one) == @form(other)
+}
+
+pub spec fn Allowances.form(self, values: [Text]) -> [Text] {
+  opaque
+
+  claim if @are_off() { result == values }
+
+  values.map(text => @cleaned(text))
+}
+
+// What the claims mean by a text's cleaned form.
+pub spec fn Allowances.cleaned(self, text: Text) -> Text {
+  opaque
+
+  claim if @are_off() { result == text }
+
+  trimmed = if @spaces { text.trim_chars(blanks) } else { text }
+  lowered = if @case { trimmed.lower_ascii() } else { trimmed }
+  if @numbers { as_plain_number(lowered) } else { lowered }
+}
+
+spec fn as_plain_number(text: Text) -> Text {
+  unsigned = text.strip_prefix("-") else text.strip_prefix("+") else text
+  (digits, fraction) = unsigned.cut('.')
+  is_whole = digits != ""
+    and (every digit in digits.bytes { '0' <= digit <= '9' })
+    and every digit in (fraction else "").bytes { digit == '0' }
+
+  if not is_whole { return text }
+
+  magnitude = digits.trim_start_chars("0")
+  if magnitude == "" { "0" } else if text.starts_with("-") { "-" + magnitude } else { magnitude }
 }
