@@ -40,6 +40,9 @@ pub type Percent = percent.Percent
 // likeliest first. It fails if a name is repeated, or a row or a key doesn't fit its collection.
 pub fn discover(collections: [Collection], options: Options = Options {}) -> List<Proposal>
     fails Problem {
+  // Links are weighed on these. With no allowance, they're the collections as they were given.
+  spec cleaned = options.allow.clean_cells(collections)
+
   // Nothing else is refused.
   claim succeeds == records.are_valid(collections)
 
@@ -55,6 +58,18 @@ pub fn discover(collections: [Collection], options: Options = Options {}) -> Lis
     every link in links_in(result) { link.is_true_of(collections, options.allow) }
   }
 
+  // Only an allowance makes a value respelled. A link with none, such as an exact one, has a
+  // cardinality that doesn't depend on the allowances.
+  claim if succeeds {
+    every link in links_in(result) {
+      if link.respelled.is_empty() {
+        link.has_cardinality_as_spelled(collections)
+      } else {
+        not options.allow.are_off()
+      }
+    }
+  }
+
   // Each link goes from a field or a pair to a declared key, and has the score of its evidence.
   claim if succeeds {
     every link in links_in(result) {
@@ -66,12 +81,8 @@ pub fn discover(collections: [Collection], options: Options = Options {}) -> Lis
   // That evidence is what the link gets when it's weighed by itself.
   claim if succeeds {
     every link in links_in(result) {
-      search.evidence_for(
-        Dataset.of(collections),
-        link.source,
-        link.target,
-        options.min_containment,
-      ) == link.evidence.unmarked()
+      search.evidence_for(Dataset.of(cleaned), link.source, link.target, options.min_containment)
+        == link.evidence.unmarked()
     }
   }
 
@@ -84,7 +95,7 @@ pub fn discover(collections: [Collection], options: Options = Options {}) -> Lis
   claim if succeeds {
     every source: Place {
       every target: Place {
-        if search.is_due(Dataset.of(collections), source, target, options) {
+        if search.is_due(Dataset.of(cleaned), source, target, options) {
           any link in links_in(result) { link.source == source and link.target == target }
         }
       }
@@ -107,12 +118,7 @@ pub fn discover(collections: [Collection], options: Options = Options {}) -> Lis
   claim if succeeds {
     every link in links_in(result) {
       if link.evidence.is_backward {
-        search.is_outweighed(
-          Dataset.of(collections),
-          link.source,
-          link.target,
-          options.min_containment,
-        )
+        search.is_outweighed(Dataset.of(cleaned), link.source, link.target, options.min_containment)
       }
     }
   }
@@ -129,8 +135,8 @@ pub fn discover(collections: [Collection], options: Options = Options {}) -> Lis
   // So does one whose values really are a flag, a short counter or row numbers.
   claim if succeeds and options.min_score >= scoring.default_min_score {
     every link in links_in(result) {
-      search.has_hints_for_small_numbers(collections, link.source, link.target, link.evidence.clues)
-        and search.has_names_for_row_numbers(Dataset.of(collections), link.source, link.target)
+      search.has_hints_for_small_numbers(cleaned, link.source, link.target, link.evidence.clues)
+        and search.has_names_for_row_numbers(Dataset.of(cleaned), link.source, link.target)
     }
   }
 
@@ -142,6 +148,7 @@ pub fn discover(collections: [Collection], options: Options = Options {}) -> Lis
     search.candidates(Dataset.of(options.allow.clean_cells(collections)), options)
   }
 
+  proof search.cleaning_keeps_links(collections, cleaned, options.allow)
   measured = links.measure_all(dataset, candidates, options.allow)
 
   ranking.rank(measured)

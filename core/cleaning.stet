@@ -1,6 +1,6 @@
 // The ways in which two spellings of one value may differ, and the cleaned form that they share.
 
-import ./records { Collection }
+import ./records { Collection, Row }
 
 const blanks = ascii_set(" \t")
 
@@ -32,12 +32,23 @@ pub fn Allowances.form_of(self, values: [Text]) -> List<Text> {
 
 // Returns a copy of the collections with every cell cleaned.
 pub fn Allowances.clean_cells(self, collections: [Collection]) -> List<Collection> {
+  claim @are_cleaned(collections, result)
+  claim if @are_off() { result == collections }
+  claim records.are_valid(result) == records.are_valid(collections)
+
   collections.map(collection => Collection {
     name: collection.name,
     fields: collection.fields,
-    rows: collection.rows.map(row => row.map(cell => cell.map(text => @clean(text)))),
+    rows: collection.rows.map(row => @clean_row(row)),
     keys: collection.keys,
   })
+}
+
+fn Allowances.clean_row(self, row: Row) -> Row {
+  claim @is_cleaned_row(row, result)
+  claim if @are_off() { result == row }
+
+  row.map(cell => cell.map(text => @clean(text)))
 }
 
 // This works on the digits, since an id may be too long for any type of number.
@@ -62,6 +73,27 @@ pub spec fn Allowances.form(self, values: [Text]) -> [Text] {
   claim if @are_off() { result == values }
 
   values.map(text => @cleaned(text))
+}
+
+// Each cell has its cleaned form, and nothing else differs.
+pub spec fn Allowances.are_cleaned(self, given: [Collection], cleaned: [Collection]) -> Bool {
+  cleaned.size == given.size and every at, collection in cleaned {
+    collection.name == given[at].name
+      and collection.fields == given[at].fields
+      and collection.keys == given[at].keys
+      and collection.rows.size == given[at].rows.size
+      and every index, row in collection.rows { @is_cleaned_row(given[at].rows[index], row) }
+  }
+}
+
+pub spec fn Allowances.is_cleaned_row(self, given: Row, cleaned: Row) -> Bool {
+  cleaned.size == given.size and every at, cell in cleaned {
+    if given[at] is some(text) {
+      cell is some(form) and form == @cleaned(text)
+    } else {
+      cell is none
+    }
+  }
 }
 
 // What the claims mean by a text's cleaned form.

@@ -1,6 +1,6 @@
 // Tries fields against keys, and returns the candidates that score well enough.
 
-part pairs, plain, proofs/discounting, proofs/finding
+part pairs, plain, proofs/allowing, proofs/discounting, proofs/finding
 
 import ./cleaning { Allowances }
 import ./dataset { Dataset, parts_of }
