@@ -11,6 +11,8 @@ pub proof fn cleaning_keeps_links(given: [Collection], cleaned: [Collection], al
     }
   } by {
     cleaning_keeps_a_place(given, cleaned, allow, source)
+
+    // The target is cleaned in the same way, so a value that was in it still is.
     cleaning_keeps_a_place(given, cleaned, allow, target)
   }
 }
@@ -42,8 +44,6 @@ proof fn cleaning_keeps_a_place(
       given[at].values_in(row, place.fields),
       allow,
     )
-  } by {
-    cleaning_keeps_a_row(given[at], cleaned[at], allow, index, place.fields)
   }
 }
 
@@ -53,20 +53,4 @@ spec fn is_form_of(form: List<Text>?, values: List<Text>?, allow: Allowances) ->
   } else {
     form is none
   }
-}
-
-proof fn cleaning_keeps_a_row(
-  given: Collection,
-  cleaned: Collection,
-  allow: Allowances,
-  at: Int,
-  fields: [Text],
-) {
-  require cleaned.fields == given.fields, 0 <= at < given.rows.size == cleaned.rows.size
-  require allow.is_cleaned_row(given.rows[at], cleaned.rows[at])
-  claim is_form_of(
-    cleaned.values_in(cleaned.rows[at], fields),
-    given.values_in(given.rows[at], fields),
-    allow,
-  )
 }

@@ -107,7 +107,6 @@ proof fn one_is_respelled(dataset: Dataset, join: Join, one: Respelled) {
   miss = join.misses.first_where(each => one.spells_out(each, dataset, join.width)) else return
   a_miss_refers_to_its_matches(dataset, join, miss)
   prove join.key.has(one.matches[0])
-  prove miss.matches.all_distinct(entry => entry.code)
   prove every entry in miss.matches { dataset.is_code(entry.code, join.width) }
   matches_are_distinct(dataset, one, miss, join.width)
 }
