@@ -257,9 +257,18 @@ fn orphans_among(dataset: Dataset, misses: [Miss], width: Size) -> List<Orphan> 
   proved require are_readable(dataset, misses, width)
   claim are_orphans_among(result, dataset, misses, width)
 
-  misses.filter(miss => miss.matches.is_empty()).map(miss => {
-    Orphan { values: dataset.values_of(miss.entry.code, width), rows: miss.entry.rows }
-  })
+  var orphans = List<Orphan>()
+  orphans.reserve(misses.count(miss => miss.matches.is_empty()))
+  for at, miss in misses {
+    invariant are_orphans_among(orphans, dataset, misses[..at], width)
+
+    if miss.matches.is_empty() {
+      values = dataset.values_of(miss.entry.code, width)
+      orphans.push(Orphan { values, rows: miss.entry.rows })
+    }
+  }
+
+  orphans
 }
 
 fn respelled_among(dataset: Dataset, misses: [Miss], width: Size) -> List<Respelled> {
