@@ -3,6 +3,7 @@
 import references { Allowances, Collection, Link, Options }
 import ../core/samples { collection }
 import ./exports { all_links, numbered }
+import ./spellings { untidy, with_cells }
 
 const numbers = Allowances { numbers: true }
 const spaces_and_case = Allowances { spaces: true, case: true }
@@ -108,6 +109,20 @@ test "an untidy flag or counter is still no link" {
   cells = rows(200, i => "{i % 5 + 1}{".0".repeat(i % 2)},{paid[i % 4]}")
   reviews = collection("reviews", "stars,paid", cells)
   expect report([numbered("users", "id", 300), grades, reviews], everything) == []
+}
+
+test "nor are flags, counters and row numbers, however they're spelled" (seed: u32) {
+  cells = rows(200, i => "{i},{i % 2},{i % 12 + 1}")
+  collections = untidy(
+    [
+      numbered("users", "row_id", 200),
+      collection("reviews", "row_id,paid,month", cells, ["row_id"]),
+    ],
+    seed,
+  )
+
+  // A minus sign makes another number, and not another spelling.
+  expect report(with_cells(collections, text => text.replace("-", "+")), everything) == []
 }
 
 test "an exact link ties with a respelled one" {
