@@ -1,7 +1,7 @@
 # Notes
 
 ## Open questions
-None.
+- **Should an allowance be able to hide an exact link?** It can, since every link is scored on the cleaned cells. If cleaning makes a field a flag, or lifts the opposite link above it, an exact link may fall below `min_score`. Wherever it's shown, it's still exact, with the same cardinality. Keeping its old score would depart from what cleaning every cell first gives.
 
 ## Rules that must always hold
 These hold with any allowances.
@@ -48,7 +48,6 @@ These hold with any allowances.
 - In ordering values and judging their shape, a whole number may have a sign, leading zeros, spaces around it, and a point with only zeros after it. It has to fit in a signed 64 bits, or it counts as a text. The allowance for numbers has no such limit.
 - Only rows that refer or are referred to count toward a cardinality, so a repeated orphan doesn't make a link many to one.
 - Orphans are listed with whole numbers first, by value, and then other texts by their bytes. Two spellings of one number go by their bytes too.
-- An exact link is scored on the cleaned cells like any other, so an allowance may change its score, even to below `min_score`.
 - Allowances only clean cells. They don't apply to names, or to the spellings of `nulls` in `read_csv`.
 - In CSV, a heading or a cell of just spaces isn't empty. A key that names the empty field keeps every column with an empty heading, since it can't say which it means.
 - An empty text in a row that the caller builds is a value. Only `none` is null.

@@ -289,3 +289,14 @@ test "the README's example gives what it says" {
   expect proposals.flat_map(proposal => proposal.links).map(link => "{link}")
     == ["orders.customer_id -> customers.id: score 66, many to one, 1 orphan"]
 }
+
+test "so does its example of an allowance" {
+  users = read_csv("users", "id\n7\n8\n9\n", keys: [["id"]])
+  badges = read_csv("badges", "user_id\n007\n8\n9.0\n9.0\n12\n")
+  link = discover([users, badges], Options { allow: Allowances { numbers: true } })[0].links[0]
+  expect "{link}" == "badges.user_id -> users.id: score 72, many to one, 1 orphan, 2 respelled"
+  expect link.respelled == [
+    Respelled { values: ["007"], rows: 1, matches: [["7"]] },
+    Respelled { values: ["9.0"], rows: 2, matches: [["9"]] },
+  ]
+}

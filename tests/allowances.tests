@@ -125,6 +125,16 @@ test "nor are flags, counters and row numbers, however they're spelled" (seed: u
   expect report(with_cells(collections, text => text.replace("-", "+")), everything) == []
 }
 
+test "an exact link is scored on its cleaned values too" {
+  collections = [
+    collection("grades", "code", ["A ", "N ", "Y "], ["code"]),
+    collection("reviews", "paid", ["Y ", "N ", "Y "]),
+  ]
+
+  expect all_links(collections).map(link => link.is_exact()) == [true]
+  expect report(collections, everything) == []
+}
+
 test "an exact link ties with a respelled one" {
   collections = [
     numbered("eu.users", "id", 300),
