@@ -1,10 +1,10 @@
 # Notes
 
 ## Open questions
-- **Should an allowance be able to hide an exact link?** It can, since every link is scored on the cleaned cells. If cleaning makes a field a flag, or lifts the opposite link above it, an exact link may fall below `min_score`. Wherever it's shown, it's still exact, with the same cardinality. Keeping its old score would depart from what cleaning every cell first gives.
+- **Should `max_targets` ever cut through a tie?** It doesn't, so a proposal may show more targets than the limit. With scores of 98, 72, 72 and 53, a limit of 2 shows three, and a limit of 1 shows both of two tied best targets. The ticket for the limit doesn't mention ties, and a strict limit would break rule 4. It would also have to choose by name, and then a folder or a schema could change which link is shown, against rule 10.
 
 ## Rules that must always hold
-These hold with any allowances.
+These hold with any allowances, and any limit on targets.
 
 1. A link that's called exact has no orphaned value, apart from nulls, and nothing respelled.
 2. I'm shown every orphaned value of a link, and nothing that's really in the key is called an orphan.
@@ -20,6 +20,9 @@ These hold with any allowances.
 12. Every value of a link that isn't in the key as spelled is shown just once, as respelled or as an orphan, with the right number of rows.
 13. A respelled value is shown with every key value that differs from it only in ways that I allowed, and with no other.
 14. An allowance never changes the cardinality of an exact link, or stops it being exact.
+15. The limit on targets only removes links. Those that remain, and the proposals, are just as they'd be without it, and in the same order.
+16. No target is left out while a weaker one of the same proposal is shown.
+17. The targets that a proposal shows, and the number that it says were left out, add up to those that it has with no limit.
 
 ## Other rules
 - Both meanings of the spec's "coverage" count toward the score: how much of a field is in the key (`containment`), and how much of the key the field uses (`coverage`).
@@ -29,6 +32,7 @@ These hold with any allowances.
 - A count is still compared with the name of the key's field, so that a link such as orders.days -> terms.days is found. With the values 1 to 7, `users` and `num_users` are proposed for users.user_id at 64, though not for users.id. `max_users` is proposed for neither.
 - A key of three or more fields is refused.
 - "Equally well" means the same whole-number score. A target that's one point behind is a runner-up.
+- A pair that fits one key both ways around has two links to it, and each counts as a target, toward `max_targets` and `left_out`.
 - Proposals with equal scores, and tied targets, are in the order of their whole names.
 - A link needs at least one value in common, once they're cleaned, whatever the options say.
 - A collection may refer to itself, but a key isn't linked to itself.
