@@ -151,7 +151,7 @@ pub fn discover(collections: [Collection], options: Options = Options {}) -> Lis
   proof search.cleaning_keeps_links(collections, cleaned, options.allow)
   measured = links.measure_all(dataset, candidates, options.allow)
 
-  ranking.rank(measured)
+  ranking.limit(ranking.rank(measured), options.max_targets)
 }
 
 // Reads a collection from CSV text whose first row names the fields. A cell is null if it's spelled

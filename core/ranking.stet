@@ -5,7 +5,8 @@ import ./records { Place }
 
 // What one field or pair may refer to. `links` has every target with the top score, so more than
 // one means that the records can't decide. `runners_up` has the rest, from the highest score down.
-pub data Proposal { links: List<Link>, runners_up: List<Link> }
+// `left_out` counts the weaker targets that a limit removed.
+pub data Proposal { links: List<Link>, runners_up: List<Link>, left_out: Size = 0 }
 
 pub fn Proposal.is_ambiguous(self) -> Bool { @links.size > 1 }
 
@@ -43,6 +44,29 @@ pub fn rank(take links: List<Link>) -> List<Proposal> {
   }
 
   proposals
+}
+
+// Keeps each proposal's best targets. A tie is never split, so there may be more than the limit.
+pub fn limit(take proposals: List<Proposal>, max_targets: Size) -> List<Proposal> {
+  if max_targets == 0 { return proposals }
+
+  for edit proposal in proposals { proposal.keep_best(max_targets) }
+  proposals
+}
+
+fn Proposal.keep_best(edit self, max_targets: Size) {
+  room = max_targets - @links.size
+  if room >= @runners_up.size { return }
+
+  kept = if room <= 0 {
+    0
+  } else {
+    least = @runners_up[room - 1].score
+    @runners_up.partition_point(link => link.score >= least)
+  }
+
+  @left_out = @runners_up.size - kept
+  @runners_up.truncate(kept)
 }
 
 fn best_first(take links: List<Link>) -> List<Link> {

@@ -22,6 +22,8 @@ pub data Options {
   min_containment: Percent = 50,
   // The ways in which a field and its key may spell one value differently.
   allow: Allowances = Allowances {},
+  // A proposal keeps this many of its best targets, and any that tie with the last. 0 is no limit.
+  max_targets: Size = 0,
 }
 
 // `partners` are the fields that this one makes a key with.
