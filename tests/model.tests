@@ -214,6 +214,32 @@ test "a higher min_score only leaves out the links below it" (seed: u32, min_sco
     == everything.filter(link => link.score >= min_score)
 }
 
+// A target stays unless the limit is used up by better ones.
+fn expected_within(proposal: Proposal, limit: Int) -> Proposal {
+  all = proposal.links + proposal.runners_up
+  kept = all.filter(link => limit == 0 or all.count(other => other.score > link.score) < limit)
+  Proposal {
+    links: proposal.links.filter(link => kept.has(link)),
+    runners_up: proposal.runners_up.filter(link => kept.has(link)),
+    left_out: all.size - kept.size,
+  }
+}
+
+test "a limit leaves out just the targets that enough others beat" (seed: u32, drawn: Options) {
+  collections = untidy(world(seed), seed)
+  options = each(drawn, Options { ..drawn, min_score: 0, min_containment: 0 })
+  unlimited = references.discover(collections, Options { ..options, max_targets: 0 })
+  for max_targets in [0, 1, 2, 3, 5, drawn.max_targets] {
+    expect references.discover(collections, Options { ..options, max_targets })
+      == unlimited.map(proposal => expected_within(proposal, max_targets))
+  }
+}
+
+// A drawn limit could hide the links that a test compares, so this tries none and a small one too.
+fn with_each_limit(options: Options) -> Options {
+  Options { ..options, max_targets: each(0, 2, options.max_targets) }
+}
+
 test "the order of collections, fields and rows changes nothing" (seed: u32) {
   collections = world(seed)
   var rng = random.new(seed), reordered = collections.reversed()
@@ -227,7 +253,9 @@ test "the order of collections, fields and rows changes nothing" (seed: u32) {
   expect references.discover(reordered, options) == references.discover(collections, options)
 }
 
-test "nor does shuffling them, or the keys, with any options" (seed: u32, options: Options) {
+test "nor does shuffling them, or the keys, with any options" (seed: u32, drawn: Options) {
+  options = with_each_limit(drawn)
+
   // A key that's given twice counts in the order it was first given, so this gives each just once.
   var collections = if each(false, true) { untidy(world(seed), seed) } else { world(seed) }
   for edit collection in collections {
@@ -286,13 +314,14 @@ fn findings(links: [Link]) -> List<(Place, Place, Percent, Evidence)> {
   links.map(link => (link.source, link.target, link.score, link.evidence))
 }
 
-test "allowances find what cleaning every cell first would" (seed: u32, options: Options) {
+test "allowances find what cleaning every cell first would" (seed: u32, drawn: Options) {
+  options = with_each_limit(drawn)
   collections = untidy(world(seed), seed)
   tidy = with_cells(collections, text => cleaned(text, options.allow))
   found = references.discover(collections, options)
   expected = references.discover(tidy, Options { ..options, allow: Allowances {} })
-  expect found.map(each => (findings(each.links), findings(each.runners_up)))
-    == expected.map(each => (findings(each.links), findings(each.runners_up)))
+  expect found.map(each => (findings(each.links), findings(each.runners_up), each.left_out))
+    == expected.map(each => (findings(each.links), findings(each.runners_up), each.left_out))
 }
 
 // The positions of the key's rows that a value or a pair refers to.

@@ -99,10 +99,10 @@ fn as_exported(edit rng: random.Rng, name: Str) -> Text {
 }
 
 // Each link's evidence and whether it's among its field's best, with its collections as positions.
-fn verdicts(collections: [Collection]) -> Map<Text, (Evidence, Bool)> {
+fn verdicts(collections: [Collection], max_targets: Size) -> Map<Text, (Evidence, Bool)> {
   at = Map.of_pairs(List.filled_by(collections.size, i => (collections[i].name, i)))
   var found = Map<Text, (Evidence, Bool)>()
-  for proposal in references.discover(collections, Options { min_score: 0 }) {
+  for proposal in references.discover(collections, Options { min_score: 0, max_targets }) {
     for link in proposal.links + proposal.runners_up {
       route = [link.source, link.target].map(place => {
         "{at.get(place.collection) else panic("a link shows whole names")}.{place.fields}"
@@ -119,5 +119,6 @@ test "a folder, a schema or a file's ending changes no link, score or tie" (seed
   var rng = random.new(seed)
   plain = plainly_named(edit rng)
   exported = plain.map(each => Collection { ..each, name: as_exported(edit rng, each.name) })
-  expect verdicts(exported) == verdicts(plain)
+  max_targets = each(0, 1, 2)
+  expect verdicts(exported, max_targets) == verdicts(plain, max_targets)
 }
