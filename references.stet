@@ -86,13 +86,17 @@ pub fn discover(collections: [Collection], options: Options = Options {}) -> Lis
     }
   }
 
+  // No field or pair has two proposals, so none has two limits.
+  claim if succeeds { ranking.are_apart(result) }
+
   // A proposal has every link of its field, and `links` has just those with the top score.
   claim if succeeds {
     every proposal in result { proposal.shows_the_best_of(links_in(result)) }
   }
 
-  // No link that meets the options is left out, so nor is any that ties with one that's shown.
-  claim if succeeds {
+  // With no limit, every link that meets the options is shown, and so is any that ties with it.
+  // `a_limit_only_removes_the_weakest` says what a limit changes.
+  claim if succeeds and options.max_targets == 0 {
     every source: Place {
       every target: Place {
         if search.is_due(Dataset.of(cleaned), source, target, options) {
@@ -103,7 +107,7 @@ pub fn discover(collections: [Collection], options: Options = Options {}) -> Lis
   }
 
   // However links are weighed, a min_score of 0 finds every exact one.
-  claim if succeeds and options.min_score == 0 {
+  claim if succeeds and options.min_score == 0 and options.max_targets == 0 {
     every source: Place {
       every target: Place {
         if search.could_link(collections, source, target)
@@ -152,6 +156,16 @@ pub fn discover(collections: [Collection], options: Options = Options {}) -> Lis
   measured = links.measure_all(dataset, candidates, options.allow)
 
   ranking.limit(ranking.rank(measured), options.max_targets)
+}
+
+// Each proposal is the one that there'd be with no limit, in the same place, less its weakest
+// runners-up, which it counts. It has as many targets as the limit, and more only for a tie.
+pub proof fn a_limit_only_removes_the_weakest(collections: [Collection], options: Options) {
+  claim if discover(collections, options) returns limited {
+    if discover(collections, Options { ..options, max_targets: 0 }) returns unlimited {
+      ranking.are_limited(limited, unlimited, options.max_targets)
+    }
+  }
 }
 
 // Reads a collection from CSV text whose first row names the fields. A cell is null if it's spelled

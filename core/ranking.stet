@@ -1,5 +1,7 @@
 // Gathers the links of each field, or pair of fields, and puts the likeliest first.
 
+part proofs/limiting
+
 import ./links { Link }
 import ./records { Place }
 
@@ -24,6 +26,59 @@ pub spec fn Proposal.shows_the_best_of(self, all: [Link]) -> Bool {
   }
 }
 
+// Its `links` tie, its runners-up score less and go down from there, and nothing is left out yet.
+pub spec fn Proposal.is_ranked(self) -> Bool {
+  @left_out == 0
+    and not @links.is_empty()
+    and (every link in @links { link.score == @links[0].score })
+    and (every link in @runners_up { link.score < @links[0].score })
+    and are_best_first(@runners_up)
+}
+
+pub spec fn are_best_first(links: [Link]) -> Bool {
+  every later in 0..links.size {
+    every earlier in 0..later { links[earlier].score >= links[later].score }
+  }
+}
+
+// No field or pair has two proposals.
+pub spec fn are_apart(proposals: [Proposal]) -> Bool {
+  every later in 0..proposals.size {
+    every earlier in 0..later {
+      have_other_sources(proposals[earlier].links, proposals[later].links)
+    }
+  }
+}
+
+pub spec fn have_other_sources(links: [Link], others: [Link]) -> Bool {
+  every link in links {
+    every other in others { not link.source.is_same_as(other.source) }
+  }
+}
+
+// It's `whole` without its last `left_out` runners-up, which score less than all that it shows.
+pub spec fn Proposal.is_the_best_of(self, whole: Proposal) -> Bool {
+  @links == whole.links
+    and @runners_up.size + @left_out == whole.runners_up.size
+    and @runners_up == whole.runners_up[..@runners_up.size]
+    and every gone in whole.runners_up[@runners_up.size..] {
+      every shown in @links + @runners_up { gone.score < shown.score }
+    }
+}
+
+// Nothing is left out until the limit is reached, and past it only a tie is shown.
+pub spec fn Proposal.fills(self, max_targets: Int) -> Bool {
+  shown = @links + @runners_up
+  if max_targets <= 0 or shown.size < max_targets { return @left_out == 0 }
+  every at in max_targets..shown.size { shown[at].score == shown[max_targets - 1].score }
+}
+
+pub spec fn are_limited(proposals: [Proposal], wholes: [Proposal], max_targets: Int) -> Bool {
+  proposals.size == wholes.size and every at, proposal in proposals {
+    proposal.is_the_best_of(wholes[at]) and proposal.fills(max_targets)
+  }
+}
+
 pub spec fn links_in(proposals: [Proposal]) -> [Link] {
   proposals.flat_map(proposal => proposal.links + proposal.runners_up)
 }
@@ -35,6 +90,8 @@ pub fn rank(take links: List<Link>) -> List<Proposal> {
 
   // Whatever is shown for a field, no link of that field is better, and any that ties is beside it.
   claim every proposal in result { proposal.shows_the_best_of(links_in(result)) }
+  claim every proposal in result { proposal.is_ranked() }
+  claim are_apart(result)
 
   var proposals = List<Proposal>()
   for rivals in rivals_in(best_first(links)) {
@@ -48,13 +105,29 @@ pub fn rank(take links: List<Link>) -> List<Proposal> {
 
 // Keeps each proposal's best targets. A tie is never split, so there may be more than the limit.
 pub fn limit(take proposals: List<Proposal>, max_targets: Size) -> List<Proposal> {
+  proved require every proposal in proposals { proposal.is_ranked() }
+  proved require are_apart(proposals)
+  proved require every proposal in proposals { proposal.shows_the_best_of(links_in(proposals)) }
+  claim are_limited(result, old proposals, max_targets)
+  claim if max_targets == 0 { result == old proposals }
+  claim every link in links_in(result) { links_in(old proposals).has(link) }
+  claim every proposal in result { proposal.shows_the_best_of(links_in(result)) }
+  claim are_apart(result)
+
   if max_targets == 0 { return proposals }
 
   for edit proposal in proposals { proposal.keep_best(max_targets) }
+  prove every at, proposal in proposals { proposal.shows_the_best_of(links_in(proposals)) } by {
+    a_limit_keeps_rivals_together(proposals, old proposals, max_targets, at)
+  }
+
   proposals
 }
 
 fn Proposal.keep_best(edit self, max_targets: Size) {
+  proved require @is_ranked(), max_targets > 0
+  claim @is_the_best_of(old self) and @fills(max_targets)
+
   room = max_targets - @links.size
   if room >= @runners_up.size { return }
 
@@ -72,6 +145,7 @@ fn Proposal.keep_best(edit self, max_targets: Size) {
 fn best_first(take links: List<Link>) -> List<Link> {
   claim every link in result { (old links).has(link) }
   claim every link in old links { result.has(link) }
+  claim are_best_first(result)
 
   links.sort_by(link => (-link.score, link.source, link.target))
   links
@@ -90,6 +164,14 @@ fn rivals_in(links: [Link]) -> List<List<Link>> {
     }
   }
 
+  claim if are_best_first(links) {
+    every rivals in result { are_best_first(rivals) }
+  }
+
+  claim every later in 0..result.size {
+    every earlier in 0..later { have_other_sources(result[earlier], result[later]) }
+  }
+
   links.group_by(link => subject_of(link)).values()
 }
 
@@ -103,6 +185,8 @@ fn proposal_of(rivals: [Link]) -> Proposal {
         and result.runners_up.has(link) == (link.score < shown.score)
     }
   }
+
+  claim if are_best_first(rivals) { result.is_ranked() }
 
   top = rivals.max_by(link => link.score)?.score else panic("a group is never empty")
   Proposal {
