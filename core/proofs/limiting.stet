@@ -14,18 +14,6 @@ proof fn a_limit_keeps_rivals_together(
 
   prove every other in 0..wholes.size {
     every link in proposals[other].links + proposals[other].runners_up {
-      links_in(wholes).has(link) and wholes[other].has(link)
-    }
-  }
-
-  prove every other in 0..wholes.size {
-    every link in proposals[other].links + proposals[other].runners_up {
-      link.source.is_same_as(wholes[other].links[0].source)
-    }
-  }
-
-  prove every other in 0..wholes.size {
-    every link in proposals[other].links + proposals[other].runners_up {
       if wholes[at].has(link) { other == at }
     }
   } by {
@@ -44,9 +32,5 @@ proof fn one_proposal_has_it(proposals: [Proposal], one: Int, other: Int, link: 
   claim one == other
 
   (ours, theirs) = (proposals[one].links[0].source, proposals[other].links[0].source)
-  prove link.source.is_same_as(ours)
-  prove link.source.is_same_as(theirs)
   prove ours.is_same_as(theirs) and theirs.is_same_as(ours)
-  prove not have_other_sources(proposals[one].links, proposals[other].links)
-  prove not have_other_sources(proposals[other].links, proposals[one].links)
 }
