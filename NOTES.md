@@ -23,6 +23,7 @@ These hold with any allowances, and any limit on targets.
 15. The limit on targets only removes links. Those that remain, and the proposals, are just as they'd be without it, and in the same order.
 16. No target is left out while a weaker one of the same proposal is shown.
 17. The targets that a proposal shows, and the number that it says were left out, add up to those that it has with no limit.
+18. If most of the values that a field shares with a key are texts longer than a letter, a single letter among them never stops them being distinctive.
 
 ## Other rules
 - Both meanings of the spec's "coverage" count toward the score: how much of a field is in the key (`containment`), and how much of the key the field uses (`coverage`).
@@ -48,6 +49,7 @@ These hold with any allowances, and any limit on targets.
 - If a counting key's collection ends in the same word as the target's, as order_lines and invoice_lines do, it takes the whole short name to suggest the target. And a key that's named for its own collection, as order_items.order_item_id is, doesn't suggest orders.
 - After a word such as manager, the only words of a two-field key that are left aside are those of the field that's being compared. So against (firm, id), `manager_firm` suggests `firm`, and not `id`.
 - Digits and punctuation in a name only separate its words, so `level1` and `level2` are equally like `level_id`. But a name with a number isn't like a key's name that has some other number, so `column2` isn't like `column1`.
+- Shared values are judged as texts unless most of them are whole numbers. They're then distinctive if more than half of the texts are longer than a letter, so an even split is ordinary. A letter here is any text of at most one byte, so `?` is one, and `É` isn't.
 - A stray is a text among numbers, or a number that's far from the rest. Among up to 31 distinct values, that's further from 0 than 31 and than twice their count. Among more, it's further from the middle one than their count. A stray is still matched, or listed as an orphan.
 - In ordering values and judging their shape, a whole number may have a sign, leading zeros, spaces around it, and a point with only zeros after it. It has to fit in a signed 64 bits, or it counts as a text. The allowance for numbers has no such limit.
 - Only rows that refer or are referred to count toward a cardinality, so a repeated orphan doesn't make a link many to one.

@@ -85,15 +85,20 @@ pub fn shape_of(dataset: Dataset, field: Tally, matches: [Match], overlap: Overl
     return :flag
   }
 
-  // Numbers sort first, so the middle match shows what most of them are.
-  middle = matched_text(dataset, field, matches[matches.size / 2])
-  if whole_number(middle) is none {
-    return if middle.size > 1 { :distinctive } else { :ordinary }
-  }
-
+  // Numbers sort first.
   count =
     matches.partition_point(found => whole_number(matched_text(dataset, field, found)) is not none)
-  shape_of_numbers(dataset, field, matches[..count], overlap)
+  if 2 * count > matches.size {
+    return shape_of_numbers(dataset, field, matches[..count], overlap)
+  }
+
+  shape_of_texts(dataset, field, matches[count..])
+}
+
+// Single letters, such as grades, can be in a key by accident.
+fn shape_of_texts(dataset: Dataset, field: Tally, texts: [Match]) -> Shape {
+  longer = texts.count(found => matched_text(dataset, field, found).size > 1)
+  if 2 * longer > texts.size { :distinctive } else { :ordinary }
 }
 
 fn shape_of_numbers(dataset: Dataset, field: Tally, numbers: [Match], overlap: Overlap) -> Shape {

@@ -123,6 +123,19 @@ test "texts, and numbers from a sparse key, are distinctive" {
   expect shape(extremes, extremes) == :distinctive
 }
 
+test "texts are distinctive if more of them are longer than a letter than aren't" {
+  (values, expected): (List<Text>, Shape) = each(
+    (["AA", "B", "CC"], :distinctive),
+    (["A", "B", "CC", "DD"], :ordinary),
+    (["A", "BB", "C"], :ordinary),
+    (["1", "2", "AA", "BB"], :distinctive),
+    (["1", "2", "A", "BB", "CC"], :distinctive),
+    (["1", "2", "3", "AA", "BB"], :counter),
+  )
+
+  expect shape(values, values) == expected
+}
+
 test "a key is sparse if it has at most a quarter of a range of more than 100" {
   expect shape(["1", "50", "101"], ["1", "50", "101"]) == :distinctive
   expect shape(["1", "50", "100"], ["1", "50", "100"]) == :ordinary
