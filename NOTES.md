@@ -24,6 +24,7 @@ These hold with any allowances, and any limit on targets.
 16. No target is left out while a weaker one of the same proposal is shown.
 17. The targets that a proposal shows, and the number that it says were left out, add up to those that it has with no limit.
 18. If most of the values that a field shares with a key are texts longer than a letter, a single letter among them never stops them being distinctive.
+19. A counting key's abbreviation of its own collection's last word is no hint of any other word.
 
 ## Other rules
 - Both meanings of the spec's "coverage" count toward the score: how much of a field is in the key (`containment`), and how much of the key the field uses (`coverage`).
@@ -46,7 +47,7 @@ These hold with any allowances, and any limit on targets.
 - Ordinary numbers in a pair are only distinctive for avoiding a key's gaps if they pass the same test for luck as a flag.
 - A field whose name gives no hint is a counter if the numbers that it shares with the key lie within a range of 31, and it fills at least half of that range.
 - Row numbers are still a counter with gaps or repeats, if they fill at least half their range, and no more than about a tenth are repeats. That holds against any collection that their name doesn't suggest, whatever the shared values look like.
-- If a counting key's collection ends in the same word as the target's, as order_lines and invoice_lines do, it takes the whole short name to suggest the target. And a key that's named for its own collection, as order_items.order_item_id is, doesn't suggest orders.
+- If a counting key's collection ends in the same word as the target's, as order_lines and invoice_lines do, it takes the whole short name to suggest the target. And a key that's named for its own collection, as order_items.order_item_id is, doesn't suggest orders. That takes every word spelled out, so `order_itm_id` does suggest orders.
 - After a word such as manager, the only words of a two-field key that are left aside are those of the field that's being compared. So against (firm, id), `manager_firm` suggests `firm`, and not `id`.
 - Digits and punctuation in a name only separate its words, so `level1` and `level2` are equally like `level_id`. But a name with a number isn't like a key's name that has some other number, so `column2` isn't like `column1`.
 - Shared values are judged as texts unless most of them are whole numbers. They're then distinctive if more than half of the texts are longer than a letter, so an even split is ordinary. A letter here is any text of at most one byte, so `?` is one, and `É` isn't.

@@ -39,6 +39,7 @@ pub type Name {
   is_reference: Bool,
   is_measure: Bool,
   pub readonly is_key: Bool,
+  is_counting_key: Bool = false,
 }
 
 // `is_key` says whether the field, by itself, is one of its collection's keys.
@@ -69,6 +70,9 @@ pub fn Name.of(collection: Str, field: Str, is_key: Bool) -> Name {
     is_key,
   }
 }
+
+// The name as it's read if the field is a key by itself, and its values are a flag or a counter.
+pub fn Name.as_counting_key(self) -> Name { Name { ..self, is_counting_key: true } }
 
 pub fn Name.similarity_to(self, key: Name) -> Percent {
   is_same_collection = @collection == key.collection
@@ -186,7 +190,14 @@ fn Name.spells(self, theirs: [Text]) -> Bool {
 // Only a reference is taken to be abbreviated, or age would be short for agent.
 fn Name.likeness(self, ours: Str, theirs: Str) -> Percent {
   if ours == theirs { return 100 }
-  if @is_reference and is_abbreviation(ours, theirs) { 75 } else { 0 }
+  if not @is_reference or not is_abbreviation(ours, theirs) { return 0 }
+
+  // In the counting key departments.dept_id, dept stands for department, and not for deposit.
+  if @is_counting_key and @collection_stems.last() is some(own) and is_abbreviation(ours, own) {
+    return if theirs == own { 75 } else { 0 }
+  }
+
+  75
 }
 
 // An abbreviation has the word's first letter and some of the others, in order, as dept does.

@@ -138,7 +138,9 @@ test "an abbreviation has at least three letters" {
   expect similarity("staff.dp_id", "departments.id") == 30
 }
 
-fn suggests(field: Str, key: Str) -> Bool { name_of(field).suggests_collection_of(name_of(key)) }
+fn suggests(field: Str, key: Str) -> Bool {
+  name_of(field).as_counting_key().suggests_collection_of(name_of(key))
+}
 
 test suggests {
   "profiles.user_id*", "users.user_id"              => true
@@ -161,6 +163,7 @@ test suggests {
   "order_items.order_item_id*", "orders.order_id"   => false
   "ward_records.rec_id*", "invoice_records.row_id"  => false
   "order_lines.line_seq*", "invoice_lines.line_seq" => false
+  "employers.emp_id*", "employees.id"               => false
 }
 
 test "a field that spells out a collection's name suggests it, whatever its last word is" {

@@ -26,8 +26,9 @@ pub data Options {
   max_targets: Size = 0,
 }
 
+// `counting_name` is used in place of `name` if the field turns out to be a counting key.
 // `partners` are the fields that this one makes a key with.
-data Field { place: Place, name: Name, tally: Tally, partners: List<Text> }
+data Field { place: Place, name: Name, counting_name: Name, tally: Tally, partners: List<Text> }
 
 // How one field compares with one field of a key. `is_row_number` says that the field is a key
 // itself, that it's a flag or a counter, and that its name doesn't suggest the other's collection.
@@ -246,7 +247,13 @@ fn Field.at(dataset: Dataset, collection_name: Str, field: Str) -> Field? {
     .filter(key => key.has(field))
     .flat_map(key => key.filter(other => other != field))
 
-  Field { place, name, tally: dataset.tally_at(place), partners }
+  Field {
+    place,
+    name,
+    counting_name: name.as_counting_key(),
+    tally: dataset.tally_at(place),
+    partners,
+  }
 }
 
 // A key that's given twice, even in another order, would otherwise tie with itself.
@@ -318,10 +325,11 @@ fn compare(dataset: Dataset, field: Field, key: Field) -> Comparison? {
   shape = shape_of(dataset, field.tally, matches, overlap)
   is_counting_key =
     field.name.is_key and (shape is :flag | :counter or counts_rows(dataset, field.tally))
+  name = if is_counting_key { field.counting_name } else { field.name }
 
   // Any two collections' row numbers fit each other, and they're often named alike too.
-  is_row_number = is_counting_key and not field.name.suggests_collection_of(key.name)
-  name_similarity: Percent = if is_row_number { 0 } else { field.name.similarity_to(key.name) }
+  is_row_number = is_counting_key and not name.suggests_collection_of(key.name)
+  name_similarity: Percent = if is_row_number { 0 } else { name.similarity_to(key.name) }
   is_rating = name_similarity < least_hint and is_short_run(dataset, field.tally, matches)
   is_counter = (is_row_number or is_rating) and shape != :flag
   clue = Clue { name_similarity, shape: if is_counter { :counter } else { shape } }

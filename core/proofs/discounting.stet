@@ -8,7 +8,7 @@ spec fn Comparison.discounts(self, dataset: Dataset, field: Field, key: Field) -
   (is_small or not is_unhinted_small(dataset.collections, field.place, @clue))
     and if field.name.is_key
         and are_row_numbers(values_at(dataset.collections, field.place))
-        and not field.name.suggests_collection_of(key.name) {
+        and not field.counting_name.suggests_collection_of(key.name) {
           @is_row_number and is_small and @clue.name_similarity == 0
         }
 }
