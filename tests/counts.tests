@@ -17,6 +17,19 @@ test "counts aren't links to what they count" {
   ]) == []
 }
 
+test "a count over a period isn't a link to what it counts" {
+  names: List<Text> = [
+    "orders_30d", "orders_24h", "orders_q1", "avg_orders_7d", "order_id_count_7d", "order_a",
+    "order_id_2",
+  ]
+
+  customers = unkeyed("customers", names.map(name => column(name, 100, i => (i - 1) % 7 + 1)))
+  expect shown([numbered("orders", "id", 1000), customers]) == [
+    "customers.order_a -> orders.id: score 91, many to one, exact",
+    "customers.order_id_2 -> orders.id: score 91, many to one, exact",
+  ]
+}
+
 test "a flag isn't a link to its own collection for having the words manager and id" {
   flag = column("has_manager_id", 200, i => min(i - 1, 1))
   expect shown([keyed("staff", [column("id", 200, i => i - 1), flag])]) == []
