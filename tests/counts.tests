@@ -130,3 +130,33 @@ test "any other name that has the target's word is a hint" (seed: u32) {
   [link] = all_links([notes, numbered(kind.1, "id", 7)]) else panic("{field} should be a link")
   expect link.evidence.clues[0].name_similarity >= 30
 }
+
+// Up to three numbers or single letters, such as _30d or _q1_b.
+fn suffix(edit rng: random.Rng, letters: [Text]) -> Text {
+  parts = List.filled_by(1 + rng.below(3), _ => {
+    one_of(edit rng, ["_#", "_@", "_#@", "_@#", "#@"])
+      .replace("#", "{rng.below(100)}")
+      .replace("@", one_of(edit rng, letters))
+  })
+
+  parts.join("")
+}
+
+test "a count is still one with any digits or single letters after it" (seed: u32) {
+  var rng = random.new(seed)
+  kind = kinds[rng.below(kinds.size)]
+  count = spelled(edit rng, one_of(edit rng, count_styles + ["num_*", "*_s"]), kind)
+  field = count + suffix(edit rng, ["d", "h", "Q", "s", "é", "日"])
+  layout = u32(rng.below(1_000_000))
+  expect evidence_of(field, kind.1, layout) == evidence_of("rating", kind.1, layout)
+}
+
+test "and they don't turn a link into a count" (seed: u32) {
+  var rng = random.new(seed)
+  kind = kinds[rng.below(kinds.size)]
+  link = spelled(edit rng, one_of(edit rng, link_styles), kind)
+  field = link + suffix(edit rng, ["a", "d", "Q"])
+  fields = unkeyed("notes", one_to_seven([link, field]))
+  [one, other] = all_links([fields, numbered(kind.1, "id", 7)]) else panic("{field} is missed")
+  expect one.evidence == other.evidence
+}
