@@ -25,6 +25,7 @@ These hold with any allowances, and any limit on targets.
 17. The targets that a proposal shows, and the number that it says were left out, add up to those that it has with no limit.
 18. If most of the values that a field shares with a key are texts longer than a letter, a single letter among them never stops them being distinctive.
 19. A counting key's abbreviation of its own collection's last word is no hint of any other word.
+20. A name that states a count still does so with digits or single letters after it.
 
 ## Other rules
 - Both meanings of the spec's "coverage" count toward the score: how much of a field is in the key (`containment`), and how much of the key the field uses (`coverage`).

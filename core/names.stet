@@ -51,10 +51,11 @@ pub fn Name.of(collection: Str, field: Str, is_key: Bool) -> Name {
   collection_words = words_of(short_name)
 
   // has_manager_id and user_id_count only say something about an id.
-  is_fact = words is ["is" | "has", ..] | [.., "count"]
+  ending = ending_of(words)
+  is_fact = words is ["is" | "has", ..] or ending.has("count")
   is_reference = not is_fact and words.any(word => reference_words.has(word))
   is_count = (words is [first, _, ..] and counting_prefixes.has(first))
-    or (words is [.., last] and is_plural(last) and not words.has("ids"))
+    or (ending.any(word => is_plural(word)) and not words.has("ids"))
 
   Name {
     collection,
@@ -219,6 +220,11 @@ fn short_name_of(collection: Str) -> Str {
   (start, ending) = file.cut_last('.')
   rest = if ending is some(text) and file_endings.has(text.lower_ascii()) { start } else { file }
   rest.split('.').list().last_where(part => part.chars.any(unicode.is_letter)) else collection
+}
+
+// Returns a name's last word, with any single letters after it, as orders_30d has.
+fn ending_of(words: [Text]) -> [Text] {
+  words[(words.find_last_where(word => word.char_count() > 1) else 0)..]
 }
 
 // A single letter is a prefix, as in o_custkey, unless it's all that the name has.
