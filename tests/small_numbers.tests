@@ -40,6 +40,26 @@ test "a manager from another collection is linked only to that one" {
     == ["store.manager_staff_id -> staff.staff_id: score 57, one to one, exact"]
 }
 
+fn one_to(last: Int, name: Str, rows: Size) -> Column {
+  column(name, rows, i => (i - 1) % last + 1)
+}
+
+test "a rating isn't a link to its own collection for having that collection's word" {
+  key = each("id", "rating_id")
+  names: List<Text> = ["manager_rating", "previous_rating", "previous_rating_id"]
+  ratings = numbered("performance_ratings", key, 1000, names.map(name => one_to(5, name, 1000)))
+  link = "performance_ratings.previous_rating_id -> performance_ratings.{key}"
+  expect shown([ratings]) == ["{link}: score 82, many to one, exact"]
+}
+
+test "its own collection's word may follow parent, or come with a word such as no" {
+  expect shown([numbered("categories", "id", 200, [one_to(8, "parent_category", 200)])])
+    == ["categories.parent_category -> categories.id: score 82, many to one, exact"]
+
+  expect shown([numbered("orders", "order_no", 200, [one_to(8, "previous_order_no", 200)])])
+    == ["orders.previous_order_no -> orders.order_no: score 82, many to one, exact"]
+}
+
 fn up_to_two_of(edit rng: random.Rng, choices: [Text]) -> List<Text> {
   List.filled_by(rng.below(3), _ => one_of(edit rng, choices))
 }
