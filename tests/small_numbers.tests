@@ -91,17 +91,53 @@ test "a word such as manager is an ordinary word unless it ends the name" (seed:
 
 test "a word such as manager still ends a name before words that are left aside" (seed: u32) {
   var rng = random.new(seed)
-  words = up_to_two_of(edit rng, ordinary_words + hierarchy_words)
-    + [one_of(edit rng, hierarchy_words)]
-    + up_to_two_of(edit rng, words_left_aside)
+  before = up_to_two_of(edit rng, ordinary_words + hierarchy_words)
+  word = one_of(edit rng, hierarchy_words)
+  after = up_to_two_of(edit rng, words_left_aside)
+
+  // The collection's own words are only left aside after parent, or with a word such as id.
+  needs_id = word != "parent"
+    and after.any(each => each is "employee" | "master")
+    and not after.any(each => each is "id" | "ref" | "no" | "code")
+  words = before + [word] + after + List.filled(Int(needs_id), Text("id"))
 
   // But manager_badges ends in a plural and has no word such as id, so it's a count.
-  is_count = words is [.., "badges"] and not words.any(word => word is "id" | "ref")
+  is_count = words is [.., "badges"] and not words.any(each => each is "id" | "ref")
   like: List<Text> = if is_count { ["num", "users"] } else { ["manager", "id"] }
 
   distinct_values = 2 + rng.below(30)
   expect own_links(words, distinct_values)[0].evidence
     == own_links(like, distinct_values)[0].evidence
+}
+
+// How a field of small numbers is judged against its own collection's key, of one field or two.
+fn own_clues(collection: Str, key: Str, words: [Text]) -> List<Clue> {
+  field = one_to(5, words.join("_"), 60)
+  keys: List<List<Text>> = [[key], ["tenant", key]]
+  own = numbered(collection, key, 60, [field, column("tenant", 60, _ => 4000)])
+  all_links([Collection { ..own, keys }], Options { min_score: 0 })
+    .filter(link => link.source.fields.has(field.name))
+    .map(link => link.evidence.clues[link.evidence.clues.size - 1])
+}
+
+test "a collection's own word is only left aside after parent, or with one such as id" (seed: u32) {
+  var rng = random.new(seed)
+  own_words: List<Text> = ["exam", one_of(edit rng, ["rating", "score", "level", "grade"])]
+  collection = one_of(edit rng, ["*s", "tbl_*", "*s_data", "export/dbo.*s.csv"])
+    .replace("*", own_words.join("_"))
+  key = one_of(edit rng, ["id", "*_id", "exam_*_no", "*"]).replace("*", own_words[1])
+  before = up_to_two_of(edit rng, ["line", "final", "of", "exam"])
+  word = one_of(edit rng, hierarchy_words)
+  after = List.filled_by(1 + rng.below(2), _ => one_of(edit rng, own_words))
+  link = own_clues(collection, key, ["manager", "id"])
+  expect link.size == 2
+
+  like = if word == "parent" { link } else { own_clues(collection, key, before + ["peer"] + after) }
+  expect own_clues(collection, key, before + [word] + after) == like
+
+  id = one_of(edit rng, ["id", "ids", "ref", "fk", "key", "no", "number", "code"])
+  expect own_clues(collection, key, before + [word] + after + [id]) == link
+  expect own_clues(collection, key, ["fk"] + before + [word] + after) == link
 }
 
 test "unrelated collections aren't linked by their row numbers" {
