@@ -13,7 +13,7 @@ These hold with any allowances, and any limit on targets.
 5. A link's cardinality is what my records really have.
 6. A flag or a simple counter isn't proposed just because its small numbers are also in a key.
 7. The order of my collections, fields and rows doesn't change what's proposed.
-8. A flag or a counter isn't linked to its own collection just because its name has a word such as manager before the word that says what it is.
+8. A flag or a counter isn't linked to its own collection just because its name has a word such as manager before the word that says what it is, even if its collection's name has that word. The exception is parent, as README.md says.
 9. A collection's own row numbers, in a field that's given as a key by itself, aren't proposed as a link or half of one, by default, unless their name suggests the target's collection.
 10. Putting a folder or a schema before a name such as `users`, or a file's ending such as `.csv` after it, changes no link, score or tie.
 11. Reading CSV never drops a column that has a value.
@@ -49,6 +49,7 @@ These hold with any allowances, and any limit on targets.
 - A field whose name gives no hint is a counter if the numbers that it shares with the key lie within a range of 31, and it fills at least half of that range.
 - Row numbers are still a counter with gaps or repeats, if they fill at least half their range, and no more than about a tenth are repeats. That holds against any collection that their name doesn't suggest, whatever the shared values look like.
 - If a counting key's collection ends in the same word as the target's, as order_lines and invoice_lines do, it takes the whole short name to suggest the target. And a key that's named for its own collection, as order_items.order_item_id is, doesn't suggest orders. That takes every word spelled out, so `order_itm_id` does suggest orders.
+- The words that let a collection's own word be left aside after manager are those such as id, and code, no, nr, num, number and pk, anywhere in the name. "Of" isn't one.
 - After a word such as manager, the only words of a two-field key that are left aside are those of the field that's being compared. So against (firm, id), `manager_firm` suggests `firm`, and not `id`.
 - Digits and punctuation in a name only separate its words, so `level1` and `level2` are equally like `level_id`. But a name with a number isn't like a key's name that has some other number, so `column2` isn't like `column1`.
 - Shared values are judged as texts unless most of them are whole numbers. They're then distinctive if more than half of the texts are longer than a letter, so an even split is ordinary. A letter here is any text of at most one byte, so `?` is one, and `É` isn't.

@@ -34,7 +34,8 @@ pub type Name {
   // Unlike `field_stems`, this has single letters and words such as id.
   all_field_stems: List<Text>,
   field_numbers: List<Text>,
-  // What the name goes on to say after a word such as manager, or none if it has no such word.
+  // What the name goes on to say after a word such as manager, or none if it has no such word, or
+  // states a fact with it.
   after_hierarchy_word: List<Text>?,
   is_reference: Bool,
   is_measure: Bool,
@@ -161,8 +162,16 @@ fn Name.ends_in_hierarchy_word(self, key: Name) -> Bool {
 // Leaves aside words such as id and no, and those of the collection's name.
 fn stems_after_hierarchy_word(words: [Text], collection_words: [Text]) -> List<Text>? {
   at = try words.find_last_where(word => hierarchy_words.has(word))
-  left_aside = (reference_words + filler_words + collection_words).map(word => stem_of(word))
-  words[at + 1..].map(word => stem_of(word)).filter(stem => not left_aside.has(stem))
+  left_aside = (reference_words + filler_words).map(word => stem_of(word))
+  own = collection_words.map(word => stem_of(word))
+  after = words[at + 1..].map(word => stem_of(word)).filter(stem => not left_aside.has(stem))
+
+  // Among ratings, previous_rating_id and parent_rating say which one, but previous_rating and
+  // year_of_previous_rating are facts.
+  says_which =
+    words[at] == "parent" or words.any(word => word != "of" and left_aside.has(stem_of(word)))
+  if not says_which and after.any(stem => own.has(stem)) { return none }
+  after.filter(stem => not own.has(stem))
 }
 
 // Returns the share of the words, in this field's name and in `theirs`, that the other has too.
