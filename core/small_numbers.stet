@@ -13,7 +13,8 @@ pub spec fn is_flag(rows: [List<Text>]) -> Bool {
 }
 
 pub spec fn is_flag_value(values: [Text]) -> Bool {
-  values is [text] and (text.size == 1 or text.lower_ascii() is "true" | "false" | "yes" | "no")
+  values is [text]
+    and (text.size == 1 or text.lower_ascii() is "true" | "false" | "yes" | "no" | "on" | "off")
 }
 
 // The values are up to 31 consecutive whole numbers, each in any number of rows.
