@@ -20,7 +20,7 @@ pub const longest_small_run = 31
 // A survey may have 997, 998 and 999, for three kinds of missing answer.
 const most_strays = 3
 
-const flag_words: List<Text> = ["", "true", "false", "yes", "no"]
+const flag_words: List<Text> = ["", "true", "false", "yes", "no", "on", "off"]
 
 pub data Overlap {
   // How many distinct values are in both.
