@@ -36,5 +36,11 @@ test "a key is one or two of the collection's fields" {
   expect refusal([with_key(["row", "row"])]) == "seats: a key names row twice"
 }
 
+test "a key that names the empty field, where there's none, is refused by that name" {
+  (field, shown) = each(("", `""`), ("z", "z"))
+  expect refusal([Collection { name: "t", fields: ["a"], keys: [[field]] }])
+    == "t: a key names {shown}, which isn't a field"
+}
+
 expect "{Place { collection: "seats", fields: ["hall"] }}" == "seats.hall"
 expect "{Place { collection: "seats", fields: ["row", "seat"] }}" == "seats.(row, seat)"
