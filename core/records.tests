@@ -42,5 +42,23 @@ test "a key that names the empty field, where there's none, is refused by that n
     == "t: a key names {shown}, which isn't a field"
 }
 
+test "a refusal shows an empty name wherever it would show any other" (reason: Reason) {
+  // That one says so in words.
+  if reason is :repeated_field(_) { return }
+
+  [empty, named] = ["", "@"].map(name => {
+    renamed: Reason = match reason {
+      :repeated_collection | :repeated_field(_) | :wrong_row_size(_) => reason
+      :wrong_key_size(key) => :wrong_key_size(key.map(_ => name))
+      :unknown_key_field(_) => :unknown_key_field(name)
+      :repeated_key_field(_) => :repeated_key_field(name)
+    }
+
+    "{Problem { collection: name, reason: renamed }}"
+  }) else panic("there are two names")
+
+  expect empty == named.replace("@", `""`)
+}
+
 expect "{Place { collection: "seats", fields: ["hall"] }}" == "seats.hall"
 expect "{Place { collection: "seats", fields: ["row", "seat"] }}" == "seats.(row, seat)"
