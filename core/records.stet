@@ -49,13 +49,20 @@ Problem is Shown {
       :repeated_field("") => "two fields have no name"
       :repeated_field(field) => "two fields are named {field}"
       :wrong_row_size(row) => "rows[{row}] doesn't have one cell for each field"
-      :wrong_key_size(key) => "a key needs one or two fields, but ({key.join(", ")}) has {key.size}"
-      :unknown_key_field(field) => "a key names {field}, which isn't a field"
-      :repeated_key_field(field) => "a key names {field} twice"
+      :wrong_key_size(key) => {
+        fields = key.map(field => visible(field)).join(", ")
+        "a key needs one or two fields, but ({fields}) has {key.size}"
+      }
+      :unknown_key_field(field) => "a key names {visible(field)}, which isn't a field"
+      :repeated_key_field(field) => "a key names {visible(field)} twice"
     }
 
-    "{@collection}: {explanation}"
+    "{visible(@collection)}: {explanation}"
   }
+}
+
+fn visible(name: Str) -> Str {
+  if name.is_empty() { `""` } else { name }
 }
 
 // Each name means just one thing, and every row and key fits its collection.
