@@ -23,8 +23,9 @@ const most_strays = 3
 const flag_words: List<Text> = ["", "true", "false", "yes", "no", "on", "off"]
 
 pub data Overlap {
-  // How many distinct values are in both.
+  // How many distinct values are in both, and how many of the field's rows have them.
   found: Size,
+  found_rows: Size,
   // The shares of the field's rows, and of its distinct values, that are in the key.
   row_share: Percent,
   value_share: Percent,
@@ -36,9 +37,11 @@ pub data Overlap {
 pub fn Overlap.of(field: Tally, key: Tally, matches: [Match]) -> Overlap {
   require not matches.is_empty()
 
+  found_rows = matches.sum(found => Int(field.entries[found.in_field].rows))
   Overlap {
     found: matches.size,
-    row_share: share(matches.sum(found => Int(field.entries[found.in_field].rows)), field.rows),
+    found_rows,
+    row_share: share(found_rows, field.rows),
     value_share: share(matches.size, field.entries.size),
     coverage: share(matches.size, key.entries.size),
     spread: spread_of(matches, key.entries.size),

@@ -17,7 +17,8 @@ fn twice(values: List<Text>) -> List<Text> { values + values }
 
 test "shares are counted by rows and by distinct values, without nulls" {
   (overlap, _) = compare(["0", "0", "0", "0", "0", "1", "2", "3", "-"], numbers(1, 10))
-  expect overlap == Overlap { found: 3, row_share: 37, value_share: 75, coverage: 30, spread: 30 }
+  expect overlap
+    == Overlap { found: 3, found_rows: 3, row_share: 37, value_share: 75, coverage: 30, spread: 30 }
   expect overlap.containment() == 56
   expect overlap.fits(75) and not overlap.fits(76)
 }

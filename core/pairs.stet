@@ -123,9 +123,7 @@ fn try_pair(
   proof a_pair_is_weighed_as_one(dataset, first, second, key, options.min_containment)
   if first.field.place == second.field.place or is_same_pair(source, key.place) { return none }
 
-  // Sorting a pair's rows is the slow part, so skip it if even a perfect fit would score too
-  // little.
-  if key.best_evidence(first, second).score() < options.min_score { return none }
+  if key.rules_out(first, second, options) { return none }
 
   proof tallies_show_containment(dataset, source, dataset.tally_at(source), key.place, key.tally)
   evidence = try weigh_pair(dataset, first, second, key, options.min_containment)
@@ -140,8 +138,6 @@ fn weigh_pair(
   key: PairKey,
   min_containment: Percent,
 ) -> Evidence? {
-  // So the search loses nothing by skipping a pair whose best score is too little.
-  claim if result is some(evidence) { evidence.score() <= key.best_evidence(first, second).score() }
   claim if is_within(dataset.tally_at(joined(first.field, second.field)), key.tally) {
     result is not none
   }
@@ -175,27 +171,13 @@ fn weigh_pair(
 
   // A key is the same in either order, so targets that differ only in that have to tie.
   spread = (overlap.spread + key.swapped_spread_of(dataset, first.field, second.field)) / 2
-  evidence = evidence_from(Overlap { ..overlap, spread }, clues)
-  proof scoring.better_evidence_scores_no_less(evidence, key.best_evidence(first, second))
-  evidence
+  evidence_from(Overlap { ..overlap, spread }, clues)
 }
 
 // Returns how a pair is spread along the key when that's sorted by its second field.
 fn PairKey.swapped_spread_of(self, dataset: Dataset, first: Field, second: Field) -> Percent {
   matches = sweep.shared_values(dataset.tally_at(joined(second, first)), @swapped)
   spread_of(matches, @swapped.entries.size)
-}
-
-fn PairKey.best_evidence(self, first: Half, second: Half) -> Evidence {
-  perfect = Overlap {
-    found: @tally.entries.size,
-    row_share: 100,
-    value_share: 100,
-    coverage: 100,
-    spread: 100,
-  }
-
-  evidence_from(perfect, clues_of_pair(first, second, beats_luck: @has_gaps_avoided_by(perfect)))
 }
 
 fn PairKey.has_gaps_avoided_by(self, overlap: Overlap) -> Bool {

@@ -1,6 +1,6 @@
 // Tries fields against keys, and returns the candidates that score well enough.
 
-part pairs, plain, proofs/allowing, proofs/discounting, proofs/finding
+part pairs, plain, skipping, proofs/allowing, proofs/discounting, proofs/finding
 
 import ./cleaning { Allowances }
 import ./dataset { Dataset, parts_of }
@@ -9,7 +9,7 @@ import ./names { Name }
 import ./overlap {
   Overlap, counts_rows, is_field, is_short_run, longest_small_run, nearly_all, shape_of, spread_of,
 }
-import ./percent { Percent }
+import ./percent { Percent, share }
 import ./records { Collection, Place, is_key_in, is_place_in, values_at }
 import ./scoring { Clue, Evidence, Shape, default_min_score, least_hint }
 import ./small_numbers { are_row_numbers, is_flag, is_short_counter }
@@ -28,7 +28,14 @@ pub data Options {
 
 // `counting_name` is used in place of `name` if the field turns out to be a counting key.
 // `partners` are the fields that this one makes a key with.
-data Field { place: Place, name: Name, counting_name: Name, tally: Tally, partners: List<Text> }
+data Field {
+  place: Place,
+  name: Name,
+  counting_name: Name,
+  tally: Tally,
+  nulls: Size,
+  partners: List<Text>,
+}
 
 // How one field compares with one field of a key. `is_row_number` says that the field is a key
 // itself, that it's a flag or a counter, and that its name doesn't suggest the other's collection.
@@ -247,11 +254,13 @@ fn Field.at(dataset: Dataset, collection_name: Str, field: Str) -> Field? {
     .filter(key => key.has(field))
     .flat_map(key => key.filter(other => other != field))
 
+  tally = dataset.tally_at(place)
   Field {
     place,
     name,
     counting_name: name.as_counting_key(),
-    tally: dataset.tally_at(place),
+    tally,
+    nulls: collection.rows.size - tally.rows,
     partners,
   }
 }
