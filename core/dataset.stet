@@ -114,12 +114,9 @@ pub fn Dataset.codes_at(self, place: Place) -> List<Int> {
   require 1 <= place.fields.size <= 2
   claim @are_codes_of(values_at(@collections, place), result, place.fields.size)
 
-  at = @collections.find_where(collection => collection.name == place.collection)
-    else panic("no such collection")
-
-  fields = @collections[at].fields
-  firsts = @columns[at][fields.find(place.fields[0]) else panic("no such field")]
-  lasts = @columns[at][fields.find(place.fields[place.fields.size - 1]) else panic("no such field")]
+  at = @position_of(place.collection)
+  firsts = @column_at(at, place.fields[0])
+  lasts = @column_at(at, place.fields[place.fields.size - 1])
 
   var codes = List<Int>()
   spec collection = @collections[at]
@@ -136,6 +133,32 @@ pub fn Dataset.codes_at(self, place: Place) -> List<Int> {
   }
 
   codes
+}
+
+// Returns a pair's codes in just the first row, and in every `step`th one after it.
+pub fn Dataset.sample_at(self, pair: Place, step: Int) -> List<Int> {
+  require pair.fields.size == 2, step > 0
+
+  at = @position_of(pair.collection)
+  firsts = @column_at(at, pair.fields[0])
+  lasts = @column_at(at, pair.fields[1])
+
+  var codes = List<Int>()
+  for row in 0..firsts.size by step {
+    if firsts[row] is some(first) and lasts[row] is some(last) {
+      codes.push(Int(first) * first_weight + last)
+    }
+  }
+
+  codes
+}
+
+fn Dataset.position_of(self, name: Str) -> Size {
+  @collections.find_where(collection => collection.name == name) else panic("no such collection")
+}
+
+fn Dataset.column_at(self, collection: Size, field: Str) -> [TextId?] {
+  @columns[collection][@collections[collection].fields.find(field) else panic("no such field")]
 }
 
 pub fn Dataset.tally_at(self, place: Place) -> Tally {

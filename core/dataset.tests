@@ -27,3 +27,10 @@ test "codes put whole numbers first, by their value" {
   in_order = dataset.codes_at(place("a", "x")).sorted()
   expect in_order.map(code => dataset.text_of(code)).join(" ") == "-2 09 9 10 1.5 A b"
 }
+
+test "a sample has the pairs of evenly spaced rows, without those that have a null" {
+  collections = [collection("a", "x,y", ["1,p", "2,q", "3,-", "4,r", "5,s"])]
+  dataset = Dataset.of(collections)
+  sample = dataset.sample_at(place("a", "y,x"), 2)
+  expect sample.map(code => dataset.values_of(code, 2).join("+")) == ["p+1", "s+5"]
+}

@@ -123,7 +123,7 @@ fn try_pair(
   proof a_pair_is_weighed_as_one(dataset, first, second, key, options.min_containment)
   if first.field.place == second.field.place or is_same_pair(source, key.place) { return none }
 
-  if key.rules_out(first, second, options) { return none }
+  if key.rules_out(dataset, first, second, options) { return none }
 
   proof tallies_show_containment(dataset, source, dataset.tally_at(source), key.place, key.tally)
   evidence = try weigh_pair(dataset, first, second, key, options.min_containment)
