@@ -20,6 +20,9 @@ pub const longest_small_run = 31
 // A survey may have 997, 998 and 999, for three kinds of missing answer.
 const most_strays = 3
 
+// There are only this many texts of at most one byte: the empty one, and each ASCII character.
+const possible_letters = 129
+
 const flag_words: List<Text> = ["", "true", "false", "yes", "no", "on", "off"]
 
 pub data Overlap {
@@ -88,9 +91,7 @@ pub fn shape_of(dataset: Dataset, field: Tally, matches: [Match], overlap: Overl
     return :flag
   }
 
-  // Numbers sort first.
-  count =
-    matches.partition_point(found => whole_number(matched_text(dataset, field, found)) is not none)
+  count = number_count(dataset, field, matches)
   if 2 * count > matches.size {
     return shape_of_numbers(dataset, field, matches[..count], overlap)
   }
@@ -98,8 +99,16 @@ pub fn shape_of(dataset: Dataset, field: Tally, matches: [Match], overlap: Overl
   shape_of_texts(dataset, field, matches[count..])
 }
 
+// Numbers sort first, so if the first match isn't one, none is.
+fn number_count(dataset: Dataset, field: Tally, matches: [Match]) -> Size {
+  if whole_number(matched_text(dataset, field, matches[0])) is none { return 0 }
+  matches.partition_point(found => whole_number(matched_text(dataset, field, found)) is not none)
+}
+
 // Single letters, such as grades, can be in a key by accident.
 fn shape_of_texts(dataset: Dataset, field: Tally, texts: [Match]) -> Shape {
+  if texts.size > 2 * possible_letters { return :distinctive }
+
   longer = texts.count(found => matched_text(dataset, field, found).size > 1)
   if 2 * longer > texts.size { :distinctive } else { :ordinary }
 }

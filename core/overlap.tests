@@ -1,3 +1,4 @@
+import ./records
 import ./samples { collection, numbers, place }
 import ./sweep
 
@@ -135,6 +136,18 @@ test "texts are distinctive if more of them are longer than a letter than aren't
   )
 
   expect shape(values, values) == expected
+}
+
+test "it takes one longer text more than there are letters, even if there's every one" {
+  letters = List.filled_by(128, byte => "{Char(u8(byte))}").filter(text => text.to_int() is none)
+  count = letters.size + 1 + each(0, 1, 100)
+  values = letters + [""] + List.filled_by(count, at => "x{at}")
+  rows: List<records.Row> = values.map(value => [some(value)])
+  collections = [records.Collection { name: "a", fields: ["x"], rows }]
+  dataset = Dataset.of(collections)
+  field = dataset.tally_at(place("a", "x"))
+  is_distinctive = shape_of_texts(dataset, field, sweep.shared_values(field, field)) == :distinctive
+  expect is_distinctive == (count > letters.size + 1)
 }
 
 test "a key is sparse if it has at most a quarter of a range of more than 100" {
