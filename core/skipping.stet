@@ -8,13 +8,19 @@ part of search
 const first_sample = 16
 const least_step = 4
 
+// With fewer rows, sorting them all is quick enough that a sample doesn't pay.
+const least_sampled_rows = 1000
+
 // Fields can each fit where their pairs don't, so this also looks for orphans in samples of the
 // rows. Which rows it takes only decides how soon a pair is ruled out, and never whether it's a
 // link.
 fn PairKey.rules_out(self, dataset: Dataset, first: Half, second: Half, options: Options) -> Bool {
   if not @could_take(first, second, 0, options) { return true }
 
-  var step = (first.field.tally.rows + first.field.nulls) / first_sample
+  rows = first.field.tally.rows + first.field.nulls
+  if rows < least_sampled_rows { return false }
+
+  var step = rows / first_sample
   while step >= least_step {
     sample = Tally.of(dataset.sample_at(joined(first.field, second.field), step))
     orphans = sweep.missing_values(sample, @tally).size

@@ -15,7 +15,7 @@ fn seats_and_log(seed: u32) -> List<Collection> {
     }
   }
 
-  (count, period) = (16 * (1 + rng.below(24)), 2 + rng.below(4))
+  (count, period) = ([0, 1000, 1000][rng.below(3)] + 8 * (1 + rng.below(48)), 2 + rng.below(4))
   (range, layout, odds) = ([side, 2 * side, 1000][rng.below(3)], rng.below(3), rng.below(10))
   null_odds = [0, 0, 5, 10][rng.below(4)]
   rows = List.filled_by(count, at => {
