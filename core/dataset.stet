@@ -138,6 +138,7 @@ pub fn Dataset.codes_at(self, place: Place) -> List<Int> {
 // Returns a pair's codes in just the first row, and in every `step`th one after it.
 pub fn Dataset.sample_at(self, pair: Place, step: Int) -> List<Int> {
   require pair.fields.size == 2, step > 0
+  claim every code in result { @is_code_at(code, pair) }
 
   at = @position_of(pair.collection)
   firsts = @column_at(at, pair.fields[0])
@@ -145,6 +146,8 @@ pub fn Dataset.sample_at(self, pair: Place, step: Int) -> List<Int> {
 
   var codes = List<Int>()
   for row in 0..firsts.size by step {
+    invariant every code in codes { @is_code_at(code, pair) }
+
     if firsts[row] is some(first) and lasts[row] is some(last) {
       codes.push(Int(first) * first_weight + last)
     }
@@ -210,6 +213,11 @@ pub spec fn Dataset.is_code(self, code: Int, width: Int) -> Bool {
     and code / first_weight < @texts.size
     and code % first_weight < @texts.size
     and (width != 1 or code / first_weight == code % first_weight)
+}
+
+// Some row has the pair of values that the code stands for.
+pub spec fn Dataset.is_code_at(self, code: Int, pair: Place) -> Bool {
+  @is_code(code, 2) and values_at(@collections, pair).has(@decoded(code, 2))
 }
 
 pub spec fn Dataset.decoded(self, code: Int, width: Int) -> List<Text> {

@@ -39,6 +39,7 @@ pub data Overlap {
 // `matches` are the values that the two share, and there has to be one.
 pub fn Overlap.of(field: Tally, key: Tally, matches: [Match]) -> Overlap {
   require not matches.is_empty()
+  claim result.found_rows == field.rows_of(matches)
 
   found_rows = matches.sum(found => Int(field.entries[found.in_field].rows))
   Overlap {

@@ -138,6 +138,15 @@ fn weigh_pair(
   key: PairKey,
   min_containment: Percent,
 ) -> Evidence? {
+  // So the search loses nothing by skipping a pair whose best overlap is too little.
+  claim every best: Overlap {
+    if result is some(evidence)
+        and is_no_better(dataset.tally_at(joined(first.field, second.field)), key.tally, best) {
+      best.fits(min_containment)
+        and evidence.score() <= key.best_evidence(first, second, best).score()
+    }
+  }
+
   claim if is_within(dataset.tally_at(joined(first.field, second.field)), key.tally) {
     result is not none
   }
@@ -171,7 +180,17 @@ fn weigh_pair(
 
   // A key is the same in either order, so targets that differ only in that have to tie.
   spread = (overlap.spread + key.swapped_spread_of(dataset, first.field, second.field)) / 2
-  evidence_from(Overlap { ..overlap, spread }, clues)
+  evidence = evidence_from(Overlap { ..overlap, spread }, clues)
+  prove every best: Overlap {
+    if is_no_better(tally, key.tally, best) {
+      best.fits(min_containment)
+        and evidence.score() <= key.best_evidence(first, second, best).score()
+    }
+  } by {
+    scoring.better_evidence_scores_no_less(evidence, key.best_evidence(first, second, best))
+  }
+
+  evidence
 }
 
 // Returns how a pair is spread along the key when that's sorted by its second field.

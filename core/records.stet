@@ -202,6 +202,11 @@ pub spec fn values_at(collections: [Collection], place: Place) -> [List<Text>] {
   collections[at].rows.filter_map(row => collections[at].values_in(row, place.fields))
 }
 
+pub spec fn row_count(collections: [Collection], name: Text) -> Int {
+  at = collections.find_where(collection => collection.name == name) else return 0
+  collections[at].rows.size
+}
+
 pub spec fn Collection.values_in(self, row: Row, fields: [Text]) -> List<Text>? {
   match fields {
     [only] => some([try @cell(row, only)])

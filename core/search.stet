@@ -1,6 +1,6 @@
 // Tries fields against keys, and returns the candidates that score well enough.
 
-part pairs, plain, skipping, proofs/allowing, proofs/discounting, proofs/finding
+part pairs, plain, skipping, proofs/allowing, proofs/bounding, proofs/discounting, proofs/finding
 
 import ./cleaning { Allowances }
 import ./dataset { Dataset, parts_of }
@@ -10,10 +10,10 @@ import ./overlap {
   Overlap, counts_rows, is_field, is_short_run, longest_small_run, nearly_all, shape_of, spread_of,
 }
 import ./percent { Percent, share }
-import ./records { Collection, Place, is_key_in, is_place_in, values_at }
+import ./records { Collection, Place, Row, is_key_in, is_place_in, row_count, values_at }
 import ./scoring { Clue, Evidence, Shape, default_min_score, least_hint }
 import ./small_numbers { are_row_numbers, is_flag, is_short_counter }
-import ./sweep { Tally }
+import ./sweep { Entry, Tally }
 
 pub data Options {
   // A link that scores less than this is left out.
@@ -244,6 +244,7 @@ fn Field.at(dataset: Dataset, collection_name: Str, field: Str) -> Field? {
     found.place.collection == collection_name
       and found.place.fields == [field]
       and dataset.is_tally_of(found.tally, found.place)
+      and found.tally.rows + found.nulls == row_count(dataset.collections, found.place.collection)
       and (found.name.is_key or not is_key_in(dataset.collections, found.place))
   }
 
@@ -321,6 +322,10 @@ fn compare(dataset: Dataset, field: Field, key: Field) -> Comparison? {
   claim (result is not none) == share_a_value(field.tally, key.tally)
   claim if is_within(field.tally, key.tally) {
     result is some(comparison) and comparison.overlap.value_share == 100
+  }
+
+  claim if result is some(comparison) {
+    comparison.overlap.found_rows == field.tally.rows_in(key.tally)
   }
 
   claim if is_field(dataset, field.tally, field.place) and result is some(comparison) {

@@ -15,7 +15,15 @@ const least_sampled_rows = 1000
 // rows. Which rows it takes only decides how soon a pair is ruled out, and never whether it's a
 // link.
 fn PairKey.rules_out(self, dataset: Dataset, first: Half, second: Half, options: Options) -> Bool {
-  if not @could_take(first, second, 0, options) { return true }
+  proved require is_pair_for(dataset, first, second, self)
+  claim if result {
+    not is_enough(dataset, pair_of(first.field, second.field), @place, options)
+  }
+
+  if not @could_take(first, second, 0, options) {
+    proof too_many_orphans(dataset, first, second, self, 0, options)
+    return true
+  }
 
   rows = first.field.tally.rows + first.field.nulls
   if rows < least_sampled_rows { return false }
@@ -24,7 +32,11 @@ fn PairKey.rules_out(self, dataset: Dataset, first: Half, second: Half, options:
   while step >= least_step {
     sample = Tally.of(dataset.sample_at(joined(first.field, second.field), step))
     orphans = sweep.missing_values(sample, @tally).size
-    if not @could_take(first, second, orphans, options) { return true }
+    if not @could_take(first, second, orphans, options) {
+      proof a_sample_shows_orphans(dataset, pair_of(first.field, second.field), self, sample)
+      proof too_many_orphans(dataset, first, second, self, orphans, options)
+      return true
+    }
 
     // Go on to a sample that should have enough orphans, if there is one.
     var growth = 2

@@ -21,6 +21,18 @@ pub spec fn Tally.has(self, code: Int) -> Bool {
   any entry in @entries { entry.code == code }
 }
 
+// How many of the rows have a value that's in the key.
+pub spec fn Tally.rows_in(self, key: Tally) -> Int { rows_among(@entries, key) }
+
+pub spec fn rows_among(entries: [Entry], key: Tally) -> Int {
+  entries.sum(entry => if key.has(entry.code) { entry.rows } else { 0 })
+}
+
+// How many of the field's rows have these values.
+pub spec fn Tally.rows_of(self, matches: [Match]) -> Int {
+  matches.sum(found => @entries.get(found.in_field)?.rows else 0)
+}
+
 pub fn Tally.of(take codes: List<Int>) -> Tally {
   claim result.entries.size <= result.rows == old codes.size
   claim every code in old codes { result.has(code) }
@@ -65,7 +77,8 @@ pub fn shared_values(field: Tally, key: Tally) -> List<Match> {
   }
 
   claim if not result.is_empty() { result[0].in_field <= result[result.size - 1].in_field }
-  claim result.size == field.entries.count(entry => key.has(entry.code))
+  claim result.size == field.entries.count(entry => key.has(entry.code)) <= key.entries.size
+  claim field.rows_of(result) == field.rows_in(key)
 
   var matches = List<Match>(), in_field: Size = 0, in_key: Size = 0
   while in_field < field.entries.size and in_key < key.entries.size {
@@ -74,7 +87,10 @@ pub fn shared_values(field: Tally, key: Tally) -> List<Match> {
       every k in 0..in_key { key.entries[k].code < field.entries[i].code }
     }
 
-    invariant matches.size == field.entries[..in_field].count(entry => key.has(entry.code))
+    invariant matches.size
+      == field.entries[..in_field].count(entry => key.has(entry.code))
+      <= in_key
+    invariant field.rows_of(matches) == rows_among(field.entries[..in_field], key)
 
     ours = field.entries[in_field].code
     theirs = key.entries[in_key].code
