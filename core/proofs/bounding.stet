@@ -59,6 +59,7 @@ proof fn a_sample_shows_orphans(dataset: Dataset, source: Place, key: PairKey, s
   }
 }
 
+// An exact link has no orphans, so it could always be taken. Any other is no better than its best.
 proof fn too_many_orphans(
   dataset: Dataset,
   first: Half,
@@ -76,7 +77,6 @@ proof fn too_many_orphans(
 
   a_pair_is_weighed_as_one(dataset, first, second, key, options.min_containment)
   if evidence_for(dataset, source, key.place, options.min_containment) is some(evidence) {
-    prove joined(first.field, second.field) == source
     prove weigh_pair(dataset, first, second, key, options.min_containment) == evidence
     pair = dataset.tally_at(joined(first.field, second.field))
     best = key.best_overlap(first, second, orphans)
@@ -133,15 +133,13 @@ proof fn no_pair_beats_its_best(
   shares_are_bounded(found.size, pair.entries.size, best.found, orphans, 0)
 }
 
+// A share is highest if its part is as large as it can be, and the rest as small.
 proof fn shares_are_bounded(part: Int, whole: Int, most: Int, missing: Int, fewest: Int) {
   require 0 <= part <= most, 0 <= missing <= whole - part, fewest <= whole
   claim is_share_within(part, whole, 100)
   claim if max(fewest, most + missing) > 0 {
     is_share_within(part, whole, 100 * most / max(fewest, most + missing))
   }
-
-  divisor = max(fewest, most + missing)
-  prove part * divisor <= most * whole
 }
 
 // How many of the source's rows are in the target.
@@ -163,9 +161,6 @@ proof fn tallies_count_found_rows(
 
   (rows, width) = (values_at(dataset.collections, source), source.fields.size)
   keys = values_at(dataset.collections, target)
-  prove every entry in field.entries {
-    key.has(entry.code) == keys.has(dataset.decoded(entry.code, width))
-  }
 
   entries_count_found_rows(dataset, field.entries, key, rows, keys, width)
 
@@ -212,7 +207,6 @@ proof fn a_found_pair_has_found_halves(
   claim found_rows(collections, source, target)
     <= found_rows(collections, source.part(at), target.part(at))
 
-  a_pair_is_made_of_its_halves(collections, target, at)
   index = collections.find_where(each => each.name == source.collection) else return
   collection = collections[index]
   (pairs, halves) = (values_at(collections, target), values_at(collections, target.part(at)))
