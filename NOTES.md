@@ -1,7 +1,7 @@
 # Notes
 
 ## Open questions
-- **Should `max_targets` ever cut through a tie?** It doesn't, so a proposal may show more targets than the limit. With scores of 98, 72, 72 and 53, a limit of 2 shows three, and a limit of 1 shows both of two tied best targets. The ticket for the limit doesn't mention ties, and a strict limit would break rule 4. It would also have to choose by name, and then a folder or a schema could change which link is shown, against rule 10.
+- **Should `ratings.manager_rating` still be proposed?** It is, at 60, if its values are 1 to 5. Manager is an ordinary word there, but the name ends in the collection's whole name, and `ratings.peer_rating` scores the same. Refusing those would take a new rule, which would also miss `orders.original_order` and `pages.next_page`.
 
 ## Rules that must always hold
 These hold with any allowances, and any limit on targets.
@@ -21,11 +21,12 @@ These hold with any allowances, and any limit on targets.
 13. A respelled value is shown with every key value that differs from it only in ways that I allowed, and with no other.
 14. An allowance never changes the cardinality of an exact link, or stops it being exact.
 15. The limit on targets only removes links. Those that remain, and the proposals, are just as they'd be without it, and in the same order.
-16. No target is left out while a weaker one of the same proposal is shown.
+16. No target is left out while a weaker one of the same proposal is shown, and a limit never splits a tie.
 17. The targets that a proposal shows, and the number that it says were left out, add up to those that it has with no limit.
 18. If most of the values that a field shares with a key are texts longer than a letter, a single letter among them never stops them being distinctive.
 19. A counting key's abbreviation of its own collection's last word is no hint of any other word.
 20. A name that states a count still does so with digits or single letters after it.
+21. The search's shortcuts lose no link, and change no score.
 
 ## Other rules
 - Both meanings of the spec's "coverage" count toward the score: how much of a field is in the key (`containment`), and how much of the key the field uses (`coverage`).
