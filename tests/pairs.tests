@@ -210,7 +210,7 @@ test "row numbers are half of no link, however an export names, numbers and keys
 
   links = all_links(collections)
   for collection in collections {
-    // Rule 9 covers only row numbers that are a key by themselves.
+    // Row numbers are only known as such if they're a key by themselves.
     [row_number] = collection.keys[0] else continue
     own = links.filter(link => link.source.collection == collection.name)
     expect own.filter(link => link.source.fields.has(row_number)).map(link => "{link}") == []

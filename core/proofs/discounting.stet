@@ -21,7 +21,8 @@ spec fn Comparison.is_kept_in(self, paired: Clue, is_telling: Bool) -> Bool {
     }
 }
 
-// Either the clue keeps the link below the default score, or neither rule 6 nor rule 9 applies.
+// Either the clue keeps the link below the default score, or the field needs no discount: any small
+// numbers have a hint or are in a telling pair, and any row numbers suggest the key's collection.
 spec fn discounts_field(
   dataset: Dataset,
   field: Place,
