@@ -23,6 +23,13 @@ test "a word that's spelled out suggests its collection, though it could be an a
     == ["carts.car_id -> cars.id: score 93, one to one, exact"]
 }
 
+test "a key is only named for its own collection if it spells out every word" {
+  orders = numbered("orders", "id", 100)
+  expect shown([orders, numbered("order_items", "order_item_id", 80)]) == []
+  expect shown([orders, numbered("order_items", "order_itm_id", 80)])
+    == ["order_items.order_itm_id -> orders.id: score 70, one to one, exact"]
+}
+
 // `short` fits both `own` and `other`.
 data Words { short: Text, own: Text, other: Text }
 

@@ -56,6 +56,14 @@ test "a link isn't taken for a count because it ends in s, or has a word such as
   ]
 }
 
+test "ids only keeps a plural from being a count if it's a word by itself" {
+  notes = unkeyed("notes", one_to_seven(["userids", "userIDs", "user_ids", "userid"]))
+  expect shown([numbered("users", "id", 1000), notes]) == [
+    "notes.user_ids -> users.id: score 91, many to one, exact",
+    "notes.userid -> users.id: score 91, many to one, exact",
+  ]
+}
+
 // Each is a word and its plural.
 const kinds: List<(Text, Text)> = [
   ("user", "users"),

@@ -31,8 +31,8 @@ pub fn all_links(collections: [Collection], options: Options = Options {}) -> Li
   references.discover(collections, options).flat_map(each => each.links + each.runners_up)
 }
 
-pub fn shown(collections: [Collection]) -> List<Text> {
-  all_links(collections).map(link => "{link}")
+pub fn shown(collections: [Collection], options: Options = Options {}) -> List<Text> {
+  all_links(collections, options).map(link => "{link}")
 }
 
 pub fn one_of(edit rng: random.Rng, choices: [Text]) -> Text { choices[rng.below(choices.size)] }

@@ -2,7 +2,19 @@
 
 import random
 import references { Collection, Link, Options, Row }
-import ./exports { all_links, one_of }
+import ../core/samples { collection, numbers }
+import ./exports { all_links, one_of, shown }
+
+test "a pair is found if just half its rows are in the key, though its orphans all come first" {
+  pairs: List<Text> = ["east,a1", "west,b2"]
+  seats = collection("seats", "hall,seat", pairs, ["hall,seat"])
+  rows = numbers(1, 500).map(n => "east,z{n}") + List.filled_by(500, at => pairs[at % 2])
+  any_score = Options { min_score: 0 }
+  expect shown([seats, collection("tickets", "hall,seat", rows)], any_score)
+    == ["tickets.(hall, seat) -> seats.(hall, seat): score 24, many to one, 500 orphans"]
+
+  expect shown([seats, collection("tickets", "hall,seat", rows + ["east,z501"])], any_score) == []
+}
 
 // A key with gaps, and a log of its pairs among nulls and orphans. Those may come at regular
 // intervals, or at one end, so that a sample of the rows is nothing like the rest.

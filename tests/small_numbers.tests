@@ -60,6 +60,22 @@ test "its own collection's word may follow parent, or come with a word such as n
     == ["orders.previous_order_no -> orders.order_no: score 82, many to one, exact"]
 }
 
+test "a rating that ends in its collection's whole name is proposed, with or without manager" {
+  names: List<Text> = ["manager_rating", "peer_rating", "parent_rating"]
+  expect shown([numbered("ratings", "id", 1000, names.map(name => one_to(5, name, 1000)))]) == [
+    "ratings.parent_rating -> ratings.id: score 82, many to one, exact",
+    "ratings.manager_rating -> ratings.id: score 60, many to one, exact",
+    "ratings.peer_rating -> ratings.id: score 60, many to one, exact",
+  ]
+}
+
+test "the word of doesn't say which record is meant, as no does" {
+  names: List<Text> = ["year_of_previous_rating", "previous_rating_no"]
+  ratings = numbered("performance_ratings", "id", 1000, names.map(name => one_to(5, name, 1000)))
+  link = "performance_ratings.previous_rating_no -> performance_ratings.id"
+  expect shown([ratings]) == ["{link}: score 82, many to one, exact"]
+}
+
 fn up_to_two_of(edit rng: random.Rng, choices: [Text]) -> List<Text> {
   List.filled_by(rng.below(3), _ => one_of(edit rng, choices))
 }

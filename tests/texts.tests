@@ -19,6 +19,26 @@ test "one ticker of a single letter doesn't hide a link" {
     == ["trades.ticker -> stocks.symbol: score 74, many to one, exact"]
 }
 
+// The links from a field that has the first three of a key's codes, twice each.
+fn links_to_codes(source: Str, field: Str, target: Str, codes: [Text]) -> List<Text> {
+  key = collection(target, "code", codes, ["code"])
+  shown([key, collection(source, field, repeated(codes[..3], 2))])
+}
+
+test "a letter of more than one byte counts as a longer text" {
+  expect links_to_codes("exams", "mark", "grades", words("A B C D E F G H I J")) == []
+  expect links_to_codes("exams", "mark", "grades", words("À Á Â Ã Ä Å Æ Ç È É"))
+    == ["exams.mark -> grades.code: score 69, many to one, exact"]
+}
+
+fn ten_from(first: i128) -> List<Text> { List.filled_by(10, at => "{first + at}") }
+
+test "a whole number that's too large for a signed 64 bits counts as a text" {
+  expect links_to_codes("calls", "sim", "cards", ten_from(9223372036854775798)) == []
+  expect links_to_codes("calls", "sim", "cards", ten_from(9223372036854775808))
+    == ["calls.sim -> cards.code: score 69, many to one, exact"]
+}
+
 // How a field with these values is judged against a key that has them all.
 fn shape_of(values: [Text]) -> Shape {
   key = collection("stocks", "symbol", values, ["symbol"])
