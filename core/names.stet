@@ -2,6 +2,7 @@
 
 import unicode
 import ./percent { Percent }
+import ./wording { is_abbreviation, is_plural, numbers_in, short_name_of, stem_of, words_of }
 
 // These say that a field refers to something, though not to what.
 const reference_words: List<Text> = ["id", "fk", "ref", "key", "uuid", "guid", "by"]
@@ -19,9 +20,6 @@ const counting_prefixes: List<Text> = ["n", "no", "num", "number"]
 
 // At the end of a name, these point at another record of the same collection.
 const hierarchy_words: List<Text> = ["parent", "manager", "supervisor", "previous", "next"]
-
-const file_endings: List<Text> = ["csv", "tsv", "txt", "json", "jsonl", "parquet"]
-const folder_separators = ascii_set(`/\`)
 
 // A field's name, and its collection's, taken apart once for all the comparisons.
 pub type Name {
@@ -210,27 +208,6 @@ fn Name.likeness(self, ours: Str, theirs: Str) -> Percent {
   75
 }
 
-// An abbreviation has the word's first letter and some of the others, in order, as dept does.
-fn is_abbreviation(short: Str, word: Str) -> Bool {
-  if short.size < 3 or word.get(0) != short[0] { return false }
-
-  var found = 0
-  for byte in word.bytes {
-    if short.get(found) == byte { found += 1 }
-  }
-
-  found == short.size
-}
-
-// Leaves aside a collection's folder, its schema and its file's ending, as in export/dbo.users.csv.
-fn short_name_of(collection: Str) -> Str {
-  path = collection.split_in(folder_separators)
-  file = path[path.size - 1]
-  (start, ending) = file.cut_last('.')
-  rest = if ending is some(text) and file_endings.has(text.lower_ascii()) { start } else { file }
-  rest.split('.').list().last_where(part => part.chars.any(unicode.is_letter)) else collection
-}
-
 // Returns a name's last word, with any single letters after it, as orders_30d has.
 fn ending_of(words: [Text]) -> [Text] {
   words[(words.find_last_where(word => word.char_count() > 1) else 0)..]
@@ -241,46 +218,4 @@ fn stems_of(words: [Text], ignored: [Text]) -> List<Text> {
   words
     .filter(word => not ignored.has(word) and (word.size > 1 or words.size == 1))
     .map(word => stem_of(word))
-}
-
-fn is_plural(word: Str) -> Bool {
-  word.ends_with("s")
-    and word.last_bytes(2) is not "ss" | "us" | "is"
-    and word is not "series" | "species"
-}
-
-// Gives a word and its plural the same stem, which needn't be a word itself.
-fn stem_of(word: Str) -> Text {
-  if word == "people" { return "person" }
-
-  var end = word.size
-  while end > 2 and word[end - 1] is 's' | 'e' { end -= 1 }
-  if word[..end].strip_suffix("y") is some(start) { "{start}i" } else { word[..end] }
-}
-
-fn numbers_in(name: Str) -> List<Text> {
-  var spaced = ""
-  for char in name.chars {
-    spaced.push_char(if char.is_digit() { char } else { ' ' })
-  }
-
-  spaced.words().map(digits => Text(digits))
-}
-
-// Splits a name into lowercase words, at anything but a letter and where a capital starts one.
-fn words_of(name: Str) -> List<Text> {
-  chars = name.char_list()
-  var spaced = ""
-  for at, char in chars {
-    // The last capital of a run starts a word too, as in SKUCode.
-    starts_word = at > 0
-      and unicode.is_upper(char)
-      and (unicode.is_lower(chars[at - 1])
-        or chars.get(at + 1) is some(next) and unicode.is_lower(next))
-
-    if starts_word { spaced.push(' ') }
-    spaced.push_char(if unicode.is_letter(char) { char } else { ' ' })
-  }
-
-  unicode.lower(spaced).words().map(word => Text(word))
 }
