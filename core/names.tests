@@ -1,5 +1,7 @@
 // Each is written as collection.field, with a star after a field that's a key.
-fn similarity(field: Str, key: Str) -> Int { name_of(field).similarity_to(name_of(key)) }
+fn similarity(field: Str, key: Str) -> Int {
+  NamePair { ours: name_of(field), key: name_of(key), is_counting_key: false }.similarity()
+}
 
 fn name_of(path: Str) -> Name {
   (collection, field) = path.cut('.')
@@ -82,7 +84,7 @@ test "an abbreviation has at least three letters" {
 }
 
 fn suggests(field: Str, key: Str) -> Bool {
-  name_of(field).as_counting_key().suggests_collection_of(name_of(key))
+  NamePair { ours: name_of(field), key: name_of(key), is_counting_key: true }.suggests_collection()
 }
 
 test suggests {
@@ -110,6 +112,7 @@ test suggests {
 }
 
 test "a field that spells out a collection's name suggests it, whatever its last word is" {
+  hierarchy_words = HierarchyWord.all.map(word => Text(word.name))
   kind = each(reference_words + filler_words + table_words + hierarchy_words + ["type"])
   (start, ending) = each(("promo_", ""), ("promo_", "_id"), ("", "_id"))
   field = "orders.{start}{kind}{ending}"

@@ -136,5 +136,5 @@ spec fn is_row_number(collections: [Collection], field: Place) -> Bool {
 spec fn suggests(dataset: Dataset, field: Place, key: Place) -> Bool {
   ours = Field.at(dataset, field.collection, field.fields.get(0) else "") else return false
   theirs = Field.at(dataset, key.collection, key.fields.get(0) else "") else return false
-  ours.counting_name.suggests_collection_of(theirs.name)
+  NamePair { ours: ours.name, key: theirs.name, is_counting_key: true }.suggests_collection()
 }

@@ -5,7 +5,7 @@ part pairs, plain, skipping, proofs/allowing, proofs/bounding, proofs/discountin
 import ./cleaning { Allowances }
 import ./dataset { Dataset, parts_of }
 import ./links { Candidate, has_no_orphan }
-import ./names { Name }
+import ./names { Name, NamePair }
 import ./overlap {
   Overlap, counts_rows, is_field, is_short_run, longest_small_run, nearly_all, shape_of, spread_of,
 }
@@ -26,16 +26,8 @@ pub data Options {
   max_targets: Size = 0,
 }
 
-// `counting_name` is used in place of `name` if the field turns out to be a counting key.
 // `partners` are the fields that this one makes a key with.
-data Field {
-  place: Place,
-  name: Name,
-  counting_name: Name,
-  tally: Tally,
-  nulls: Size,
-  partners: List<Text>,
-}
+data Field { place: Place, name: Name, tally: Tally, nulls: Size, partners: List<Text> }
 
 // How one field compares with one field of a key. `is_row_number` says that the field is a key
 // itself, that it's a flag or a counter, and that its name doesn't suggest the other's collection.
@@ -256,14 +248,7 @@ fn Field.at(dataset: Dataset, collection_name: Str, field: Str) -> Field? {
     .flat_map(key => key.filter(other => other != field))
 
   tally = dataset.tally_at(place)
-  Field {
-    place,
-    name,
-    counting_name: name.as_counting_key(),
-    tally,
-    nulls: collection.rows.size - tally.rows,
-    partners,
-  }
+  Field { place, name, tally, nulls: collection.rows.size - tally.rows, partners }
 }
 
 // A key that's given twice, even in another order, would otherwise tie with itself.
@@ -339,11 +324,11 @@ fn compare(dataset: Dataset, field: Field, key: Field) -> Comparison? {
   shape = shape_of(dataset, field.tally, matches, overlap)
   is_counting_key =
     field.name.is_key and (shape is :flag | :counter or counts_rows(dataset, field.tally))
-  name = if is_counting_key { field.counting_name } else { field.name }
+  naming = NamePair { ours: field.name, key: key.name, is_counting_key }
 
   // Any two collections' row numbers fit each other, and they're often named alike too.
-  is_row_number = is_counting_key and not name.suggests_collection_of(key.name)
-  name_similarity: Percent = if is_row_number { 0 } else { name.similarity_to(key.name) }
+  is_row_number = is_counting_key and not naming.suggests_collection()
+  name_similarity: Percent = if is_row_number { 0 } else { naming.similarity() }
   is_rating = name_similarity < least_hint and is_short_run(dataset, field.tally, matches)
   is_counter = (is_row_number or is_rating) and shape != :flag
   clue = Clue { name_similarity, shape: if is_counter { :counter } else { shape } }

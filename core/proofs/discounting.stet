@@ -4,11 +4,12 @@ part of search
 
 // Small numbers are recognized, and row numbers get no help from their name.
 spec fn Comparison.discounts(self, dataset: Dataset, field: Field, key: Field) -> Bool {
+  naming = NamePair { ours: field.name, key: key.name, is_counting_key: true }
   is_small = @clue.shape is :flag | :counter
   (is_small or not is_unhinted_small(dataset.collections, field.place, @clue))
     and if field.name.is_key
         and are_row_numbers(values_at(dataset.collections, field.place))
-        and not field.counting_name.suggests_collection_of(key.name) {
+        and not naming.suggests_collection() {
           @is_row_number and is_small and @clue.name_similarity == 0
         }
 }
