@@ -226,11 +226,13 @@ fn PairKey.is_hard_to_hit_for(self, pairs: Tally) -> Bool {
 fn clues_of_pair(first: Half, second: Half, beats_luck: Bool) -> List<Clue> {
   is_own_key = first.field.partners.has(second.field.place.fields[0])
   [first.comparison, second.comparison].map(alone => {
+    clue = alone.judgment.clue
+
     // Row numbers avoid a key's gaps with no luck, if the field beside them seldom changes.
-    if alone.is_row_number { return alone.clue }
+    if alone.judgment.is_own_numbering { return clue }
 
     is_full = alone.overlap.coverage >= nearly_all
-    Clue { ..alone.clue, shape: shape_in_pair(alone.clue.shape, is_own_key, beats_luck, is_full) }
+    Clue { ..clue, shape: shape_in_pair(clue.shape, is_own_key, beats_luck, is_full) }
   })
 }
 

@@ -6,12 +6,11 @@ import ./cleaning { Allowances }
 import ./dataset { Dataset, parts_of }
 import ./links { Candidate, has_no_orphan }
 import ./names { Name, NamePair }
-import ./overlap {
-  Overlap, counts_rows, is_field, is_short_run, longest_small_run, nearly_all, shape_of, spread_of,
-}
+import ./overlap { Overlap, spread_of }
 import ./percent { Percent, share }
 import ./records { Collection, Place, Row, is_key_in, is_place_in, row_count, values_at }
-import ./scoring { Clue, Evidence, Shape, default_min_score, least_hint }
+import ./scoring { Clue, Evidence, Shape, default_min_score }
+import ./shapes { Judgment, is_field, judge, longest_small_run, nearly_all }
 import ./small_numbers { are_row_numbers, is_flag, is_short_counter }
 import ./sweep { Entry, Tally }
 
@@ -29,9 +28,8 @@ pub data Options {
 // `partners` are the fields that this one makes a key with.
 data Field { place: Place, name: Name, tally: Tally, nulls: Size, partners: List<Text> }
 
-// How one field compares with one field of a key. `is_row_number` says that the field is a key
-// itself, that it's a flag or a counter, and that its name doesn't suggest the other's collection.
-data Comparison { overlap: Overlap, clue: Clue, is_row_number: Bool }
+// How one field compares with one field of a key.
+data Comparison { overlap: Overlap, judgment: Judgment }
 
 pub fn candidates(dataset: Dataset, options: Options) -> List<Candidate> {
   claim every candidate in result {
@@ -299,7 +297,7 @@ fn weigh_single(dataset: Dataset, field: Field, key: Field, min_containment: Per
 
   comparison = try compare(dataset, field, key)
   if not comparison.overlap.fits(min_containment) { return none }
-  evidence_from(comparison.overlap, [comparison.clue])
+  evidence_from(comparison.overlap, [comparison.judgment.clue])
 }
 
 // Returns none if the two have no value in common.
@@ -321,18 +319,8 @@ fn compare(dataset: Dataset, field: Field, key: Field) -> Comparison? {
   if matches.is_empty() { return none }
 
   overlap = Overlap.of(field.tally, key.tally, matches)
-  shape = shape_of(dataset, field.tally, matches, overlap)
-  is_counting_key =
-    field.name.is_key and (shape is :flag | :counter or counts_rows(dataset, field.tally))
-  naming = NamePair { ours: field.name, key: key.name, is_counting_key }
-
-  // Any two collections' row numbers fit each other, and they're often named alike too.
-  is_row_number = is_counting_key and not naming.suggests_collection()
-  name_similarity: Percent = if is_row_number { 0 } else { naming.similarity() }
-  is_rating = name_similarity < least_hint and is_short_run(dataset, field.tally, matches)
-  is_counter = (is_row_number or is_rating) and shape != :flag
-  clue = Clue { name_similarity, shape: if is_counter { :counter } else { shape } }
-  Comparison { overlap, clue, is_row_number }
+  judgment = judge(dataset, field.tally, matches, overlap, field.name, key.name)
+  Comparison { overlap, judgment }
 }
 
 fn evidence_from(overlap: Overlap, take clues: List<Clue>) -> Evidence {

@@ -1,6 +1,6 @@
 // What a field's tally looks like if its values are a flag, or numbers with no gap.
 
-part of overlap
+part of shapes
 
 spec fn values_of(dataset: Dataset, tally: Tally, at: Int) -> List<Text> {
   entry = tally.entries.get(at) else return []

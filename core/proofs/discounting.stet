@@ -4,21 +4,24 @@ part of search
 
 // Small numbers are recognized, and row numbers get no help from their name.
 spec fn Comparison.discounts(self, dataset: Dataset, field: Field, key: Field) -> Bool {
+  clue = @judgment.clue
   naming = NamePair { ours: field.name, key: key.name, is_counting_key: true }
-  is_small = @clue.shape is :flag | :counter
-  (is_small or not is_unhinted_small(dataset.collections, field.place, @clue))
+  is_small = clue.shape is :flag | :counter
+  (is_small or not is_unhinted_small(dataset.collections, field.place, clue))
     and if field.name.is_key
         and are_row_numbers(values_at(dataset.collections, field.place))
         and not naming.suggests_collection() {
-          @is_row_number and is_small and @clue.name_similarity == 0
+          @judgment.is_own_numbering and is_small and clue.name_similarity == 0
         }
 }
 
-// In a pair, a flag or a counter stays one, unless it isn't a row number and the pair is telling.
+// In a pair, a flag or a counter stays one, unless the pair is telling and the field isn't its
+// collection's own numbering.
 spec fn Comparison.is_kept_in(self, paired: Clue, is_telling: Bool) -> Bool {
-  paired.name_similarity == @clue.name_similarity
-    and if @clue.shape is :flag | :counter and (@is_row_number or not is_telling) {
-      paired.shape == @clue.shape
+  clue = @judgment.clue
+  paired.name_similarity == clue.name_similarity
+    and if clue.shape is :flag | :counter and (@judgment.is_own_numbering or not is_telling) {
+      paired.shape == clue.shape
     }
 }
 
@@ -74,8 +77,8 @@ proof fn a_single_is_discounted(
   key = Field.at(dataset, target.collection, target.fields[0]) else return
   prove field.place == source.part(0) and key.place == target.part(0)
   comparison = compare(dataset, field, key) else return
-  prove evidence.clues == [comparison.clue]
-  comparing_discounts_small_numbers(dataset, field, key, comparison.clue, false)
+  prove evidence.clues == [comparison.judgment.clue]
+  comparing_discounts_small_numbers(dataset, field, key, comparison.judgment.clue, false)
 }
 
 proof fn a_pair_is_discounted(
