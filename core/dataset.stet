@@ -108,49 +108,51 @@ fn column_of(collection: Collection, field: Size, ids: Map<Str, TextId>) -> Colu
   })
 }
 
-// Returns a code for each row that has no null in these fields. A code holds the ids of the first
-// field's text and of the last's, which are the same if there's one field.
+// The columns of a place's first field and of its last, which are the same if it has one field.
+data PlaceColumns { firsts: [TextId?], lasts: [TextId?] }
+
+// A code holds the ids of both texts. A row has none if either is null.
+fn PlaceColumns.code_in(self, row: Size) -> Int? {
+  first = try @firsts[row]
+  last = try @lasts[row]
+  Int(first) * first_weight + last
+}
+
+// Returns a code for each row that has no null in these fields.
 pub fn Dataset.codes_at(self, place: Place) -> List<Int> {
   require 1 <= place.fields.size <= 2
   claim @are_codes_of(values_at(@collections, place), result, place.fields.size)
 
   at = @position_of(place.collection)
-  firsts = @column_at(at, place.fields[0])
-  lasts = @column_at(at, place.fields[place.fields.size - 1])
+  columns = @columns_at(at, place.fields)
 
   var codes = List<Int>()
   spec collection = @collections[at]
-  for row, cell in firsts {
+  for row in 0..columns.firsts.size {
     invariant @are_codes_of(
       collection.rows[..row].filter_map(each => collection.values_in(each, place.fields)),
       codes,
       place.fields.size,
     )
 
-    if cell is some(first) and lasts[row] is some(last) {
-      codes.push(Int(first) * first_weight + last)
-    }
+    if columns.code_in(row) is some(code) { codes.push(code) }
   }
 
   codes
 }
 
-// Returns a pair's codes in just the first row, and in every `step`th one after it.
+// Returns a pair's codes in just the first row, and in every `step`th one after it. `codes_at` has
+// no step of its own, since that would slow its loop.
 pub fn Dataset.sample_at(self, pair: Place, step: Int) -> List<Int> {
   require pair.fields.size == 2, step > 0
   claim every code in result { @is_code_at(code, pair) }
 
-  at = @position_of(pair.collection)
-  firsts = @column_at(at, pair.fields[0])
-  lasts = @column_at(at, pair.fields[1])
-
+  columns = @columns_at(@position_of(pair.collection), pair.fields)
   var codes = List<Int>()
-  for row in 0..firsts.size by step {
+  for row in 0..columns.firsts.size by step {
     invariant every code in codes { @is_code_at(code, pair) }
 
-    if firsts[row] is some(first) and lasts[row] is some(last) {
-      codes.push(Int(first) * first_weight + last)
-    }
+    if columns.code_in(row) is some(code) { codes.push(code) }
   }
 
   codes
@@ -158,6 +160,13 @@ pub fn Dataset.sample_at(self, pair: Place, step: Int) -> List<Int> {
 
 fn Dataset.position_of(self, name: Str) -> Size {
   @collections.find_where(collection => collection.name == name) else panic("no such collection")
+}
+
+fn Dataset.columns_at(self, collection: Size, fields: [Text]) -> PlaceColumns {
+  PlaceColumns {
+    firsts: @column_at(collection, fields[0]),
+    lasts: @column_at(collection, fields[fields.size - 1]),
+  }
 }
 
 fn Dataset.column_at(self, collection: Size, field: Str) -> [TextId?] {

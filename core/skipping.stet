@@ -11,16 +11,18 @@ const least_step = 4
 // With fewer rows, sorting them all is quick enough that a sample doesn't pay.
 const least_sampled_rows = 1000
 
-// Fields can each fit where their pairs don't, so this also looks for orphans in samples of the
-// rows. Which rows it takes only decides how soon a pair is ruled out, and never whether it's a
-// link.
+// What some of a pair's rows show: how many have no null, and how many distinct orphans they have.
+data Sample { rows: Size, orphans: Size }
+
+// Fields can each fit where their pairs don't, so this also looks for orphans in larger and larger
+// samples of the rows.
 fn PairKey.rules_out(self, dataset: Dataset, first: Half, second: Half, options: Options) -> Bool {
   proved require is_pair_for(dataset, first, second, self)
   claim if result {
     not is_enough(dataset, pair_of(first.field, second.field), @place, options)
   }
 
-  if not @could_take(first, second, 0, options) {
+  if not @could_meet_options(first, second, 0, options) {
     proof too_many_orphans(dataset, first, second, self, 0, options)
     return true
   }
@@ -30,30 +32,45 @@ fn PairKey.rules_out(self, dataset: Dataset, first: Half, second: Half, options:
 
   var step = rows / first_sample
   while step >= least_step {
-    sample = Tally.of(dataset.sample_at(joined(first.field, second.field), step))
-    orphans = sweep.missing_values(sample, @tally).size
-    if not @could_take(first, second, orphans, options) {
-      proof a_sample_shows_orphans(dataset, pair_of(first.field, second.field), self, sample)
-      proof too_many_orphans(dataset, first, second, self, orphans, options)
+    sample = @sample_of(dataset, first, second, step)
+    if not @could_meet_options(first, second, sample.orphans, options) {
+      proof too_many_orphans(dataset, first, second, self, sample.orphans, options)
       return true
     }
 
-    // Go on to a sample that should have enough orphans, if there is one.
-    var growth = 2
-    while sample.rows > 0
-        and step / growth >= least_step
-        and @could_take(first, second, orphans * growth, options) {
-      growth *= 2
-    }
-
-    step /= growth
+    step = sample.next_step(step, orphans => @could_meet_options(first, second, orphans, options))
   }
 
   false
 }
 
+// Looks at every `step`th row. The whole pair has at least the orphans that those do.
+fn PairKey.sample_of(self, dataset: Dataset, first: Half, second: Half, step: Int) -> Sample {
+  proved require is_pair_for(dataset, first, second, self)
+  claim has_orphans(dataset, pair_of(first.field, second.field), self, result.orphans)
+
+  tally = Tally.of(dataset.sample_at(joined(first.field, second.field), step))
+  proof a_sample_shows_orphans(dataset, pair_of(first.field, second.field), self, tally)
+  Sample { rows: tally.rows, orphans: sweep.missing_values(tally, @tally).size }
+}
+
+// Guesses the step of a sample that would have too many orphans, if they come at this one's rate.
+// That only decides how soon a pair is ruled out, and never whether it's a link.
+fn Sample.next_step(self, step: Int, could_have: pure fn(Size) -> Bool) -> Int {
+  var growth = 2
+  while @rows > 0 and step / growth >= least_step and could_have(@orphans * growth) { growth *= 2 }
+
+  step / growth
+}
+
 // Returns true if the pair might meet the options, given that it has at least this many orphans.
-fn PairKey.could_take(self, first: Half, second: Half, orphans: Size, options: Options) -> Bool {
+fn PairKey.could_meet_options(
+  self,
+  first: Half,
+  second: Half,
+  orphans: Size,
+  options: Options,
+) -> Bool {
   best = @best_overlap(first, second, orphans)
   best.fits(options.min_containment)
     and @best_evidence(first, second, best).score() >= options.min_score

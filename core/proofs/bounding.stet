@@ -59,7 +59,7 @@ proof fn a_sample_shows_orphans(dataset: Dataset, source: Place, key: PairKey, s
   }
 }
 
-// An exact link has no orphans, so it could always be taken. Any other is no better than its best.
+// An exact link has no orphans to rule it out. Any other is no better than its best.
 proof fn too_many_orphans(
   dataset: Dataset,
   first: Half,
@@ -71,7 +71,7 @@ proof fn too_many_orphans(
   spec source = pair_of(first.field, second.field)
 
   require is_pair_for(dataset, first, second, key), has_orphans(dataset, source, key, orphans)
-  require not key.could_take(first, second, orphans, options)
+  require not key.could_meet_options(first, second, orphans, options)
 
   claim not is_enough(dataset, source, key.place, options)
 
