@@ -99,7 +99,7 @@ pub fn discover(collections: [Collection], options: Options = Options {}) -> Lis
   claim if succeeds and options.max_targets == 0 {
     every source: Place {
       every target: Place {
-        if search.is_due(Dataset.of(cleaned), source, target, options) {
+        if search.must_be_shown(Dataset.of(cleaned), source, target, options) {
           any link in links_in(result) { link.source == source and link.target == target }
         }
       }

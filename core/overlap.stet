@@ -34,7 +34,7 @@ pub fn Overlap.of(field: Tally, key: Tally, matches: [Match]) -> Overlap {
 
 // Either share will do. One placeholder such as 0 can fill most rows of a real link, and rare typos
 // can be most of its distinct values.
-pub fn Overlap.fits(self, min_containment: Percent) -> Bool {
+pub fn Overlap.meets(self, min_containment: Percent) -> Bool {
   max(@row_share, @value_share) >= min_containment
 }
 

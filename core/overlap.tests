@@ -10,7 +10,7 @@ test "shares are counted by rows and by distinct values, without nulls" {
   expect overlap
     == Overlap { found: 3, found_rows: 3, row_share: 37, value_share: 75, coverage: 30, spread: 30 }
   expect overlap.containment() == 56
-  expect overlap.fits(75) and not overlap.fits(76)
+  expect overlap.meets(75) and not overlap.meets(76)
 }
 
 test "spread tells scattered values from those that crowd together" {

@@ -31,7 +31,7 @@ fn PairKey.of(dataset: Dataset, first: Field, second: Field) -> PairKey {
 fn pairs(dataset: Dataset, fields: [Field], key: PairKey, options: Options) -> List<Candidate> {
   proved require key.is_of(dataset), is_table_of(dataset, fields)
   proved require is_key_in(dataset.collections, key.place)
-  claim every candidate in result { is_fit(dataset, candidate, options) }
+  claim every candidate in result { has_own_evidence(dataset, candidate, options) }
   claim has_links_from(dataset, fields, key.place, options, result)
 
   firsts = halves(dataset, fields, key.first)
@@ -48,8 +48,10 @@ fn pairs(dataset: Dataset, fields: [Field], key: PairKey, options: Options) -> L
   prove every first in fields {
     every second in fields {
       source = pair_of(first, second)
-      not is_enough(dataset, first.place, key.place, options)
-        and if is_enough(dataset, source, key.place, options) { has_link(found, source, key.place) }
+      not qualifies_alone(dataset, first.place, key.place, options)
+        and if qualifies_alone(dataset, source, key.place, options) {
+          has_link(found, source, key.place)
+        }
     }
   } by {
     a_pair_needs_both_halves(dataset, first, second, key, options)
@@ -72,7 +74,7 @@ fn pairs_with(
     second.is_of(dataset, key.second) and are_together(dataset, first.field, second.field)
   }
 
-  claim every candidate in result { is_fit(dataset, candidate, options) }
+  claim every candidate in result { has_own_evidence(dataset, candidate, options) }
   claim has_pairs(dataset, first, seconds, key.place, options, result)
 
   seconds.filter_map(second => try_pair(dataset, first, second, key, options))
@@ -111,8 +113,8 @@ fn try_pair(
     second.is_of(dataset, key.second)
   proved require is_key_in(dataset.collections, key.place)
   proved require are_together(dataset, first.field, second.field)
-  claim if result is some(candidate) { is_fit(dataset, candidate, options) }
-  claim if is_enough(dataset, pair_of(first.field, second.field), key.place, options) {
+  claim if result is some(candidate) { has_own_evidence(dataset, candidate, options) }
+  claim if qualifies_alone(dataset, pair_of(first.field, second.field), key.place, options) {
     result is some(candidate)
       and candidate.source == pair_of(first.field, second.field)
       and candidate.target == key.place
@@ -142,7 +144,7 @@ fn weigh_pair(
   claim every best: Overlap {
     if result is some(evidence)
         and is_no_better(dataset.tally_at(joined(first.field, second.field)), key.tally, best) {
-      best.fits(min_containment)
+      best.meets(min_containment)
         and evidence.score() <= key.best_evidence(first, second, best).score()
     }
   }
@@ -173,7 +175,7 @@ fn weigh_pair(
   if matches.is_empty() { return none }
 
   overlap = Overlap.of(tally, key.tally, matches)
-  if not overlap.fits(min_containment) { return none }
+  if not overlap.meets(min_containment) { return none }
 
   beats_luck = key.has_gaps_avoided_by(overlap) and key.is_hard_to_hit_for(tally)
   clues = clues_of_pair(first, second, beats_luck)
@@ -183,7 +185,7 @@ fn weigh_pair(
   evidence = evidence_from(Overlap { ..overlap, spread }, clues)
   prove every best: Overlap {
     if is_no_better(tally, key.tally, best) {
-      best.fits(min_containment)
+      best.meets(min_containment)
         and evidence.score() <= key.best_evidence(first, second, best).score()
     }
   } by {

@@ -1,6 +1,7 @@
 // Tries fields against keys, and returns the candidates that score well enough.
 
-part pairs, plain, skipping, proofs/allowing, proofs/bounding, proofs/discounting, proofs/finding
+part claim_terms, pairs, skipping
+part proofs/allowing, proofs/bounding, proofs/discounting, proofs/finding
 
 import ./cleaning { Allowances }
 import ./dataset { Dataset, parts_of }
@@ -47,7 +48,7 @@ pub fn candidates(dataset: Dataset, options: Options) -> List<Candidate> {
 
   claim every source: Place {
     every target: Place {
-      if is_due(dataset, source, target, options) { has_link(result, source, target) }
+      if must_be_shown(dataset, source, target, options) { has_link(result, source, target) }
     }
   }
 
@@ -74,7 +75,7 @@ pub fn candidates(dataset: Dataset, options: Options) -> List<Candidate> {
     )
   }
 
-  var found = fits(dataset, options)
+  var found = unmarked_candidates(dataset, options)
   spec unmarked = found
   mark_backward(edit found)
   prove every at, candidate in found {
@@ -82,7 +83,7 @@ pub fn candidates(dataset: Dataset, options: Options) -> List<Candidate> {
       is_outweighed(dataset, candidate.source, candidate.target, options.min_containment)
     }
   } by {
-    prove is_fit(dataset, unmarked[at], options)
+    prove has_own_evidence(dataset, unmarked[at], options)
     prove every other in unmarked {
       if is_same_link(other.source, other.target, candidate.target, candidate.source)
           and other.evidence.outweighs(unmarked[at].evidence) {
@@ -95,11 +96,11 @@ pub fn candidates(dataset: Dataset, options: Options) -> List<Candidate> {
 }
 
 // Returns the candidates that score well enough before their direction is looked at.
-fn fits(dataset: Dataset, options: Options) -> List<Candidate> {
-  claim every candidate in result { is_fit(dataset, candidate, options) }
+fn unmarked_candidates(dataset: Dataset, options: Options) -> List<Candidate> {
+  claim every candidate in result { has_own_evidence(dataset, candidate, options) }
   claim every source: Place {
     every target: Place {
-      if is_enough(dataset, source, target, options) { has_link(result, source, target) }
+      if qualifies_alone(dataset, source, target, options) { has_link(result, source, target) }
     }
   }
 
@@ -122,14 +123,14 @@ fn fits(dataset: Dataset, options: Options) -> List<Candidate> {
         }
       }
 
-      found.append(fits_of_key(dataset, tables, at, key, options))
+      found.append(candidates_for_key(dataset, tables, at, key, options))
     }
   }
 
   found
 }
 
-fn fits_of_key(
+fn candidates_for_key(
   dataset: Dataset,
   tables: [List<Field>],
   at: Size,
@@ -139,7 +140,7 @@ fn fits_of_key(
   proved require are_tables_of(dataset, tables),
     at < tables.size,
     dataset.collections[at].has_key(key)
-  claim every candidate in result { is_fit(dataset, candidate, options) }
+  claim every candidate in result { has_own_evidence(dataset, candidate, options) }
   claim has_links_to(
     dataset,
     Place { collection: dataset.collections[at].name, fields: key },
@@ -151,7 +152,7 @@ fn fits_of_key(
     key.map(name => dataset.collections[at].fields.find(name) else panic("keys were validated"))
   spec target = Place { collection: dataset.collections[at].name, fields: key }
   prove every source: Place {
-    if is_enough(dataset, source, target, options) {
+    if qualifies_alone(dataset, source, target, options) {
       any fields in tables { is_among(fields, source) }
     }
   } by {
@@ -270,7 +271,7 @@ fn distinct_keys(collection: Collection) -> List<List<Text>> {
 fn singles(dataset: Dataset, fields: [Field], key: Field, options: Options) -> List<Candidate> {
   proved require key.is_of(dataset), is_table_of(dataset, fields)
   proved require is_key_in(dataset.collections, key.place)
-  claim every candidate in result { is_fit(dataset, candidate, options) }
+  claim every candidate in result { has_own_evidence(dataset, candidate, options) }
   claim has_links_from(dataset, fields, key.place, options, result)
 
   fields.filter_map(field => try_single(dataset, field, key, options))
@@ -279,8 +280,8 @@ fn singles(dataset: Dataset, fields: [Field], key: Field, options: Options) -> L
 fn try_single(dataset: Dataset, field: Field, key: Field, options: Options) -> Candidate? {
   proved require key.is_of(dataset), is_key_in(dataset.collections, key.place)
   proved require field.is_of(dataset), is_place_in(dataset.collections, field.place)
-  claim if result is some(candidate) { is_fit(dataset, candidate, options) }
-  claim if is_enough(dataset, field.place, key.place, options) {
+  claim if result is some(candidate) { has_own_evidence(dataset, candidate, options) }
+  claim if qualifies_alone(dataset, field.place, key.place, options) {
     result is some(candidate) and candidate.source == field.place and candidate.target == key.place
   }
 
@@ -296,7 +297,7 @@ fn weigh_single(dataset: Dataset, field: Field, key: Field, min_containment: Per
   claim if is_within(field.tally, key.tally) { result is not none }
 
   comparison = try compare(dataset, field, key)
-  if not comparison.overlap.fits(min_containment) { return none }
+  if not comparison.overlap.meets(min_containment) { return none }
   evidence_from(comparison.overlap, [comparison.judgment.clue])
 }
 

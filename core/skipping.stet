@@ -19,7 +19,7 @@ data Sample { rows: Size, orphans: Size }
 fn PairKey.rules_out(self, dataset: Dataset, first: Half, second: Half, options: Options) -> Bool {
   proved require is_pair_for(dataset, first, second, self)
   claim if result {
-    not is_enough(dataset, pair_of(first.field, second.field), @place, options)
+    not qualifies_alone(dataset, pair_of(first.field, second.field), @place, options)
   }
 
   if not @could_meet_options(first, second, 0, options) {
@@ -72,7 +72,7 @@ fn PairKey.could_meet_options(
   options: Options,
 ) -> Bool {
   best = @best_overlap(first, second, orphans)
-  best.fits(options.min_containment)
+  best.meets(options.min_containment)
     and @best_evidence(first, second, best).score() >= options.min_score
 }
 

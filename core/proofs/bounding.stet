@@ -73,7 +73,7 @@ proof fn too_many_orphans(
   require is_pair_for(dataset, first, second, key), has_orphans(dataset, source, key, orphans)
   require not key.could_meet_options(first, second, orphans, options)
 
-  claim not is_enough(dataset, source, key.place, options)
+  claim not qualifies_alone(dataset, source, key.place, options)
 
   a_pair_is_weighed_as_one(dataset, first, second, key, options.min_containment)
   if evidence_for(dataset, source, key.place, options.min_containment) is some(evidence) {

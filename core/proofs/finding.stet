@@ -1,9 +1,9 @@
-// Why the search finds just the links that plain.stet says it should.
+// Why the search finds just the links that claim_terms.stet says it should.
 
 part of search
 
 // The candidate is a possible link, with the evidence that it gets by itself.
-spec fn is_fit(dataset: Dataset, candidate: Candidate, options: Options) -> Bool {
+spec fn has_own_evidence(dataset: Dataset, candidate: Candidate, options: Options) -> Bool {
   opaque
 
   could_link(dataset.collections, candidate.source, candidate.target)
@@ -12,8 +12,8 @@ spec fn is_fit(dataset: Dataset, candidate: Candidate, options: Options) -> Bool
       == candidate.evidence
 }
 
-// The link is known to meet the options, before its direction is looked at.
-spec fn is_enough(dataset: Dataset, source: Place, target: Place, options: Options) -> Bool {
+// The link is known to meet the options, before it's compared with its opposite.
+spec fn qualifies_alone(dataset: Dataset, source: Place, target: Place, options: Options) -> Bool {
   opaque
 
   could_link(dataset.collections, source, target)
@@ -33,11 +33,11 @@ spec fn has_links_to(
   found: [Candidate],
 ) -> Bool {
   every source: Place {
-    if is_enough(dataset, source, target, options) { has_link(found, source, target) }
+    if qualifies_alone(dataset, source, target, options) { has_link(found, source, target) }
   }
 }
 
-// Every link from these fields to the target is found, if it's enough.
+// Every link from these fields to the target is found, if it qualifies alone.
 spec fn has_links_from(
   dataset: Dataset,
   fields: [Field],
@@ -46,7 +46,7 @@ spec fn has_links_from(
   found: [Candidate],
 ) -> Bool {
   every source: Place {
-    if is_among(fields, source) and is_enough(dataset, source, target, options) {
+    if is_among(fields, source) and qualifies_alone(dataset, source, target, options) {
       has_link(found, source, target)
     }
   }
@@ -62,7 +62,7 @@ spec fn has_pairs(
 ) -> Bool {
   every second in seconds {
     source = pair_of(first.field, second.field)
-    if is_enough(dataset, source, target, options) { has_link(found, source, target) }
+    if qualifies_alone(dataset, source, target, options) { has_link(found, source, target) }
   }
 }
 
@@ -160,8 +160,8 @@ proof fn a_pair_needs_both_halves(
 ) {
   require key.is_of(dataset), first.is_of(dataset), second.is_of(dataset)
   require first.place.collection == second.place.collection
-  claim not is_enough(dataset, first.place, key.place, options)
-  claim if is_enough(dataset, pair_of(first, second), key.place, options) {
+  claim not qualifies_alone(dataset, first.place, key.place, options)
+  claim if qualifies_alone(dataset, pair_of(first, second), key.place, options) {
     share_a_value(first.tally, key.first.tally) and share_a_value(second.tally, key.second.tally)
   }
 

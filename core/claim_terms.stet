@@ -48,7 +48,12 @@ pub spec fn evidence_for(
 }
 
 // The link meets the options, with its score halved if it's outweighed.
-pub spec fn is_due(dataset: Dataset, source: Place, target: Place, options: Options) -> Bool {
+pub spec fn must_be_shown(
+  dataset: Dataset,
+  source: Place,
+  target: Place,
+  options: Options,
+) -> Bool {
   if not could_link(dataset.collections, source, target) { return false }
 
   evidence = evidence_for(dataset, source, target, options.min_containment) else return false
