@@ -1,19 +1,6 @@
 import random
-import ./core/samples { collection, numbers }
-
-// Makes a collection from its columns, which have to be the same length.
-fn table(name: Str, keys: [Text], columns: [(Text, List<Text>)]) -> Collection {
-  fields = columns.map(column => column.0).join(",")
-  rows = List.filled_by(columns[0].1.size, row => columns.map(column => column.1[row]).join(","))
-  collection(name, fields, rows, keys)
-}
-
-fn ids(name: Str, count: Int) -> Collection { collection(name, "id", numbers(1, count), ["id"]) }
-
-fn picks(count: Size, choices: [Text], seed: u64) -> List<Text> {
-  var rng = random.new(seed)
-  List.filled_by(count, _ => choices[rng.below(choices.size)])
-}
+import /tests/helpers/building { collection, listed, numbered, numbers }
+import /tests/helpers/drawing { drawn_column, picks }
 
 // The best links of every proposal, in the order of their names.
 fn found(collections: [Collection], options: Options = Options {}) -> List<Text> {
@@ -22,44 +9,33 @@ fn found(collections: [Collection], options: Options = Options {}) -> List<Text>
 }
 
 test "a shop's links are found, and its small numbers are left alone" (seed: u32) {
-  customers = table(
-    "customers",
-    ["id"],
-    [
-      ("id", numbers(1, 100)),
-      ("age", picks(100, numbers(18, 80), seed)),
-      ("is_active", picks(100, ["0", "1"], u64(seed) + 1)),
-      ("order_count", picks(100, numbers(0, 12), u64(seed) + 2)),
-    ],
-  )
+  customers = numbered("customers", "id", 100, [
+    drawn_column("age", 100, 18, 80, seed),
+    drawn_column("is_active", 100, 0, 1, u64(seed) + 1),
+    drawn_column("order_count", 100, 0, 12, u64(seed) + 2),
+  ])
 
-  orders = table(
-    "orders",
-    ["id"],
-    [
-      ("id", numbers(1, 400)),
-      ("customer_id", picks(400, numbers(1, 100), u64(seed) + 3)),
-      ("product_id", picks(400, numbers(1, 12), u64(seed) + 4)),
-      ("status", picks(400, numbers(1, 5), u64(seed) + 5)),
-      ("rating", picks(400, numbers(1, 5), u64(seed) + 6)),
-      ("month", picks(400, numbers(1, 12), u64(seed) + 7)),
-      (
-        "quantity",
-        picks(400, ["1", "1", "1", "2", "2", "3", "4", "6", "24", "100"], u64(seed) + 8),
-      ),
-    ],
-  )
+  orders = numbered("orders", "id", 400, [
+    drawn_column("customer_id", 400, 1, 100, u64(seed) + 3),
+    drawn_column("product_id", 400, 1, 12, u64(seed) + 4),
+    drawn_column("status", 400, 1, 5, u64(seed) + 5),
+    drawn_column("rating", 400, 1, 5, u64(seed) + 6),
+    drawn_column("month", 400, 1, 12, u64(seed) + 7),
+    listed("quantity", picks(400, [1, 1, 1, 2, 2, 3, 4, 6, 24, 100], u64(seed) + 8)),
+  ])
 
-  expect found([customers, orders, ids("products", 12), ids("statuses", 5)]) == [
-    "orders.customer_id -> customers.id",
-    "orders.product_id -> products.id",
-    "orders.status -> statuses.id",
-  ]
+  expect found([customers, orders, numbered("products", "id", 12), numbered("statuses", "id", 5)])
+    == [
+      "orders.customer_id -> customers.id",
+      "orders.product_id -> products.id",
+      "orders.status -> statuses.id",
+    ]
 }
 
 test "with no help from its name, a field goes to the key that it's spread over" {
   log = collection("log", "c7", picks(600, numbers(1, 200), 1))
-  expect found([log, ids("a", 200), ids("b", 5000), ids("c", 40)]) == ["log.c7 -> a.id"]
+  expect found([log, numbered("a", "id", 200), numbered("b", "id", 5000), numbered("c", "id", 40)])
+    == ["log.c7 -> a.id"]
 }
 
 test "a few distinctive values are enough" {
@@ -70,13 +46,13 @@ test "a few distinctive values are enough" {
 
 test "a field that names its target is found, though it uses little of it" {
   orders = collection("orders", "customer_id", ["1", "2", "2", "3"])
-  expect found([orders, ids("customers", 900), ids("colors", 3)])
+  expect found([orders, numbered("customers", "id", 900), numbered("colors", "id", 3)])
     == ["orders.customer_id -> customers.id"]
 }
 
 test "a field names its target though that ends in a word such as code" {
   orders = collection("orders", "status_code,api_key_id", ["1,4", "2,5", "2,6", "3,6"])
-  expect found([orders, ids("status_codes", 6), ids("api_keys", 40)])
+  expect found([orders, numbered("status_codes", "id", 6), numbered("api_keys", "id", 40)])
     == ["orders.api_key_id -> api_keys.id", "orders.status_code -> status_codes.id"]
 }
 
@@ -115,7 +91,8 @@ test "targets with the same pairs tie, though their keys name the fields in diff
 test "a link survives a placeholder in most rows, or many rare typos" {
   placeholders = collection("a", "user_id", List.filled(60, Text("0")) + numbers(1, 40))
   typos = collection("b", "user_id", picks(500, numbers(1, 40), 1) + numbers(101, 160))
-  links = discover([placeholders, typos, ids("users", 40)]).flat_map(proposal => proposal.links)
+  links = discover([placeholders, typos, numbered("users", "id", 40)])
+    .flat_map(proposal => proposal.links)
 
   // These are 97 times a containment of 68%, and a counter's 94 times 64%.
   expect links.map(link => "{link}") == [
@@ -127,7 +104,10 @@ test "a link survives a placeholder in most rows, or many rare typos" {
 }
 
 test "the options widen or narrow the search" {
-  collections = [collection("a", "rating,user_id", ["1,1", "2,2", "3,3", "3,99"]), ids("users", 9)]
+  collections = [
+    collection("a", "rating,user_id", ["1,1", "2,2", "3,3", "3,99"]),
+    numbered("users", "id", 9),
+  ]
   expect found(collections) == ["a.user_id -> users.id"]
   expect found(collections, Options { min_score: 0 }).has("a.rating -> users.id")
   expect found(collections, Options { min_containment: 76 }).is_empty()
@@ -135,19 +115,20 @@ test "the options widen or narrow the search" {
 
 test "by default, half of a field has to be in the key" {
   (rows, is_found) = each((100, true), (101, false))
-  collections = [collection("a", "user_id", numbers(1, rows)), ids("users", 50)]
+  collections = [collection("a", "user_id", numbers(1, rows)), numbered("users", "id", 50)]
   expect found(collections, Options { min_score: 0 }).has("a.user_id -> users.id") == is_found
 }
 
 test "nothing is proposed without a value in common" {
   anything = Options { min_score: 0, min_containment: 0 }
   expect found([], anything).is_empty()
-  expect found([collection("a", "user_id", ["-", "-"]), ids("users", 3)], anything).is_empty()
-  expect found([collection("a", "user_id", ["1"]), ids("users", 0)], anything).is_empty()
+  expect found([collection("a", "user_id", ["-", "-"]), numbered("users", "id", 3)], anything)
+    .is_empty()
+  expect found([collection("a", "user_id", ["1"]), numbered("users", "id", 0)], anything).is_empty()
 }
 
 test "collections that don't make sense are refused" {
-  expect discover([ids("a", 1), ids("a", 2)]) fails Problem {
+  expect discover([numbered("a", "id", 1), numbered("a", "id", 2)]) fails Problem {
     collection: "a",
     reason: :repeated_collection,
   }

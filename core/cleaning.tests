@@ -1,4 +1,4 @@
-import ./samples { collection }
+import /tests/helpers/building { collection }
 
 const everything = Allowances { spaces: true, case: true, numbers: true }
 

@@ -1,4 +1,4 @@
-import ./samples { collection, place }
+import /tests/helpers/building { collection, place }
 
 fn Dataset.read_back(self, at: Place) -> List<Text> {
   @codes_at(at).map(code => @values_of(code, at.fields.size).join("+"))

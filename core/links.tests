@@ -1,5 +1,5 @@
-import ./samples { collection, place }
 import ./scoring { Clue }
+import /tests/helpers/building { collection, place }
 
 // Measures the link between two collections that have these fields.
 fn link_between(fields: Str, source_rows: [Text], target_rows: [Text]) -> Link {

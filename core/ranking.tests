@@ -1,6 +1,6 @@
 import ./percent { Percent }
-import ./samples { place }
 import ./scoring { Clue, Evidence }
+import /tests/helpers/building { place }
 
 fn link(fields: Str, target: Str, score: Percent) -> Link {
   clue = Clue { name_similarity: 0, shape: :ordinary }

@@ -1,7 +1,4 @@
-fn refusal(collections: [Collection]) -> Text? {
-  validate(collections) catch problem { return "{problem}" }
-  none
-}
+import /tests/helpers/answers { refusal }
 
 fn with_key(key: List<Text>) -> Collection {
   Collection { name: "seats", fields: ["hall", "row", "seat"], keys: [key] }

@@ -1,4 +1,4 @@
-import ./samples { numbers }
+import /tests/helpers/building { numbers }
 import /tests/helpers/sweeping { swept }
 
 fn shape(values: [Text], key_values: [Text]) -> Shape {

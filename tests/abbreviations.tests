@@ -2,7 +2,9 @@
 
 import random
 import references { Collection, Evidence, Options }
-import ./exports { Column, all_links, column, keyed, numbered, one_of, row_numbers, shown, unkeyed }
+import ./helpers/answers { all_links, shown }
+import ./helpers/building { Column, column, keyed, numbered, unkeyed }
+import ./helpers/drawing { one_of, row_numbers }
 
 test "row numbers aren't linked to another collection that their abbreviation fits" {
   expect shown([

@@ -1,9 +1,9 @@
 // Links whose two sides spell their values differently.
 
 import references { Allowances, Collection, Link, Options }
-import ../core/samples { collection }
-import ./exports { all_links, numbered }
-import ./spellings { untidy, with_cells }
+import ./spellings { untidy }
+import ./helpers/answers { all_links }
+import ./helpers/building { collection, numbered, with_cells }
 
 const numbers = Allowances { numbers: true }
 const spaces_and_case = Allowances { spaces: true, case: true }

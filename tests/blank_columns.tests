@@ -1,13 +1,9 @@
 // CSV from spreadsheets, which often has columns with no heading.
 
 import random
-import references { Collection }
-import ./exports { one_of, shown }
-
-fn refusal(collection: Collection) -> Text? {
-  _ = references.discover([collection]) catch problem { return "{problem}" }
-  none
-}
+import references
+import ./helpers/answers { refusal, shown }
+import ./helpers/drawing { one_of }
 
 test "blank columns at a spreadsheet's edge are dropped" {
   users = references.read_csv("users", "id,name,,\n1,Ada,,\n2,Bo,,\n", keys: [["id"]])
@@ -18,14 +14,14 @@ test "blank columns at a spreadsheet's edge are dropped" {
 
 test "columns with values and no headings are kept, and two of them are refused" {
   users = references.read_csv("users", "id,,,\n1,a,,b\n", keys: [["id"]])
-  expect refusal(users) == "users: two fields have no name"
+  expect refusal([users]) == "users: two fields have no name"
   expect users.fields == ["id", "", ""] and users.rows == [["1", "a", "b"]]
 }
 
 test "a blank column is kept if a key names it" {
   keys: List<List<Text>> = each([[""]], [["id"], ["id", ""]])
   users = references.read_csv("users", "id,\n1,\n", keys)
-  expect users.fields == ["id", ""] and refusal(users) is none
+  expect users.fields == ["id", ""] and refusal([users]) is none
 }
 
 data Written { heading: Text, cells: List<Text>, is_wanted: Bool }
@@ -64,8 +60,8 @@ test "just the columns with a heading, a value or a key are read, as they were" 
   })
 
   if wanted.count(each => each.heading == "") > 1 {
-    expect refusal(sheet) == "sheet: two fields have no name"
+    expect refusal([sheet]) == "sheet: two fields have no name"
   } else {
-    expect refusal(sheet) is none
+    expect refusal([sheet]) is none
   }
 }

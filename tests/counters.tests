@@ -2,9 +2,9 @@
 
 import random
 import references { Collection, Options }
-import ./exports { Column, all_links, column, keyed, numbered, one_of, row_numbers, shown }
-
-fn listed(name: Str, numbers: [Int]) -> Column { column(name, numbers.size, i => numbers[i - 1]) }
+import ./helpers/answers { all_links, shown }
+import ./helpers/building { Column, column, keyed, listed, numbered, unkeyed, with_cells }
+import ./helpers/drawing { one_of, row_numbers }
 
 fn reviews(field: Str, ratings: [Int]) -> Column {
   column(field, 200, i => ratings[i % ratings.size])
@@ -86,7 +86,7 @@ test "a short counter links to no key, whatever stray values they share" (seed: 
   (first, count) = (rng.below(2), 2 + rng.below(30))
   numbers = with_gaps(edit rng, first, count)
   unknown = strays(edit rng, numbers.size)
-  source = Collection { ..keyed("reviews", [reviews("rating", numbers)]), keys: [] }
+  source = unkeyed("reviews", [reviews("rating", numbers)])
   shops = keyed("shops", [column("id", count + [0, 2, 60][rng.below(3)], i => first + i - 1)])
   expect shown([with_rows_of(source, unknown), with_rows_of(shops, unknown)]) == []
 }
@@ -107,21 +107,11 @@ test "a few numbers from a sparse key are still a link, though most of them are 
   expect all_links([staff, departments]).map(link => "{link.source}") == ["staff.works_in"]
 }
 
-// Writes every number in a style such as "*.0", where the star stands for its digits.
-fn spelled(take collections: List<Collection>, style: Str) -> List<Collection> {
-  for edit collection in collections {
-    for edit row in collection.rows {
-      row = row.map(cell => cell.map(digits => style.replace("*", digits)))
-    }
-  }
-
-  collections
-}
-
 test "flags, ratings and row numbers aren't links for being written as 1.0" {
   facts: List<Column> = [reviews("rating", [1, 2, 3, 4, 5]), reviews("is_spam", [0, 1])]
   users = keyed("users", [column("id", 500, i => i - 1)])
-  expect shown(spelled([numbered("reviews", "row_id", 200, facts), users], "*.0")) == []
+  collections: List<Collection> = [numbered("reviews", "row_id", 200, facts), users]
+  expect shown(with_cells(collections, digits => "{digits}.0")) == []
 }
 
 test "how an export writes its whole numbers changes no link's evidence" (seed: u32) {
@@ -135,7 +125,8 @@ test "how an export writes its whole numbers changes no link's evidence" (seed: 
   })
 
   style = one_of(edit rng, ["*.0", "*.000", "  *", "* ", " *.00"])
+  respelled = with_cells(collections, digits => style.replace("*", digits))
   anything = Options { min_score: 0 }
-  expect all_links(spelled(collections, style), anything).map(link => ("{link}", link.evidence))
+  expect all_links(respelled, anything).map(link => ("{link}", link.evidence))
     == all_links(collections, anything).map(link => ("{link}", link.evidence))
 }

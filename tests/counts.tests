@@ -2,14 +2,12 @@
 
 import random
 import references { Collection, Evidence, Options }
-import ./exports { Column, all_links, column, keyed, numbered, one_of, shown, unkeyed }
-
-fn one_to_seven(names: [Text]) -> List<Column> {
-  names.map(name => column(name, 70, i => i % 7 + 1))
-}
+import ./helpers/answers { all_links, shown }
+import ./helpers/building { column, keyed, numbered, one_to, unkeyed }
+import ./helpers/drawing { one_of }
 
 test "counts aren't links to what they count" {
-  counts = one_to_seven(["users", "max_users", "active_users", "failed_orders", "user_id_count"])
+  counts = one_to(7, ["users", "max_users", "active_users", "failed_orders", "user_id_count"], 70)
   expect shown([
     numbered("users", "id", 300),
     numbered("orders", "id", 300),
@@ -23,7 +21,7 @@ test "a count over a period isn't a link to what it counts" {
     "order_id_2",
   ]
 
-  customers = unkeyed("customers", names.map(name => column(name, 100, i => (i - 1) % 7 + 1)))
+  customers = unkeyed("customers", one_to(7, names, 100))
   expect shown([numbered("orders", "id", 1000), customers]) == [
     "customers.order_a -> orders.id: score 91, many to one, exact",
     "customers.order_id_2 -> orders.id: score 91, many to one, exact",
@@ -36,10 +34,11 @@ test "a flag isn't a link to its own collection for having the words manager and
 }
 
 test "a link isn't taken for a count because it ends in s, or has a word such as count" {
-  fields = one_to_seven([
+  names: List<Text> = [
     "status", "user", "users_id", "user_ids", "address", "species", "stock_count_id", "max_bid_id",
-  ])
+  ]
 
+  fields = one_to(7, names, 70)
   collections = ["users", "addresses", "bids", "stock_counts"].map(
     name => numbered(name, "id", 300)
   ) + [numbered("species", "id", 40), numbered("status", "id", 8), unkeyed("notes", fields)]
@@ -57,7 +56,7 @@ test "a link isn't taken for a count because it ends in s, or has a word such as
 }
 
 test "ids only keeps a plural from being a count if it's a word by itself" {
-  notes = unkeyed("notes", one_to_seven(["userids", "userIDs", "user_ids", "userid"]))
+  notes = unkeyed("notes", one_to(7, ["userids", "userIDs", "user_ids", "userid"], 70))
   expect shown([numbered("users", "id", 1000), notes]) == [
     "notes.user_ids -> users.id: score 91, many to one, exact",
     "notes.userid -> users.id: score 91, many to one, exact",
@@ -134,7 +133,7 @@ test "any other name that has the target's word is a hint" (seed: u32) {
   var rng = random.new(seed)
   kind = kinds[rng.below(kinds.size)]
   field = spelled(edit rng, one_of(edit rng, link_styles), kind)
-  notes = unkeyed("notes", one_to_seven([field]))
+  notes = unkeyed("notes", one_to(7, [field], 70))
   [link] = all_links([notes, numbered(kind.1, "id", 7)]) else panic("{field} should be a link")
   expect link.evidence.clues[0].name_similarity >= 30
 }
@@ -164,7 +163,7 @@ test "and they don't turn a link into a count" (seed: u32) {
   kind = kinds[rng.below(kinds.size)]
   link = spelled(edit rng, one_of(edit rng, link_styles), kind)
   field = link + suffix(edit rng, ["a", "d", "Q"])
-  fields = unkeyed("notes", one_to_seven([link, field]))
+  fields = unkeyed("notes", one_to(7, [link, field], 70))
   [one, other] = all_links([fields, numbered(kind.1, "id", 7)]) else panic("{field} is missed")
   expect one.evidence == other.evidence
 }

@@ -1,7 +1,7 @@
 // A limit on the targets of each proposal.
 
 import references { Allowances, Collection, Options }
-import ../core/samples { collection, numbers }
+import ./helpers/building { collection, numbers }
 
 const to_products: Text = "lines.product_sku -> products.sku: score 98, many to one, exact"
 const to_offers: Text = "lines.product_sku -> offers.code: score 72, many to one, exact"

@@ -4,7 +4,9 @@ import random
 import references {
   Allowances, Collection, Evidence, Link, Options, Orphan, Percent, Place, Proposal, Respelled, Row,
 }
-import ./spellings { cleaned, untidy, with_cells }
+import ./spellings { cleaned, untidy }
+import ./helpers/answers { all_links }
+import ./helpers/building { with_cells }
 
 const field_names: List<Text> = ["id", "user_id", "line_no", "x"]
 const odd_values: List<Text> = ["", "01", "-1", "a", "ab", "true"]
@@ -82,24 +84,20 @@ fn expected_links(collections: [Collection], min_containment: Int) -> List<(Plac
   links.sorted()
 }
 
-fn all_links(proposals: [Proposal]) -> List<Link> {
-  proposals.flat_map(proposal => proposal.links + proposal.runners_up)
-}
-
 fn is_same_place(a: Place, b: Place) -> Bool {
   a.collection == b.collection and Set.of(a.fields) == Set.of(b.fields)
 }
 
 test "every field and pair that fits a key is found, and no other" (seed: u32, least: Percent) {
   collections = world(seed)
-  proposals = references.discover(collections, Options { min_score: 0, min_containment: least })
-  expect all_links(proposals).map(link => (link.source, link.target)).sorted()
+  links = all_links(collections, Options { min_score: 0, min_containment: least })
+  expect links.map(link => (link.source, link.target)).sorted()
     == expected_links(collections, least)
 }
 
 test "each link's orphans and cardinality are those of the rows" (seed: u32) {
   collections = world(seed)
-  for link in all_links(references.discover(collections, Options { min_score: 0 })) {
+  for link in all_links(collections, Options { min_score: 0 }) {
     rows = values_at(collections, link.source)
     key = values_at(collections, link.target)
     orphaned = rows.filter(values => not key.has(values))
@@ -139,7 +137,7 @@ fn expected_spread(key: [List<Text>], shared: Set<List<Text>>) -> Int {
 test "each link's containment, coverage and spread are those of the rows" (seed: u32) {
   collections = world(seed)
   anything = Options { min_score: 0, min_containment: 0 }
-  for link in all_links(references.discover(collections, anything)) {
+  for link in all_links(collections, anything) {
     rows = values_at(collections, link.source)
     key = values_at(collections, link.target)
     found = rows.filter(values => key.has(values))
@@ -171,7 +169,7 @@ fn naming(link: Link) -> Int {
 }
 
 test "a link is backward just when its opposite scores more, and is named no worse" (seed: u32) {
-  links = all_links(references.discover(world(seed), Options { min_score: 0 }))
+  links = all_links(world(seed), Options { min_score: 0 })
   routes = links.map(link => joins(link.source, link.target))
   for link in links {
     opposite = routes.find(joins(link.target, link.source))
@@ -184,7 +182,7 @@ test "a link is backward just when its opposite scores more, and is named no wor
 
 test "a proposal has all of one field's targets, and its best ones tie" (seed: u32) {
   proposals = references.discover(world(seed), Options { min_score: 0 })
-  links = all_links(proposals)
+  links = all_links(world(seed), Options { min_score: 0 })
   expect proposals.map(proposal => -proposal.links[0].score).is_sorted()
 
   for proposal in proposals {
@@ -209,8 +207,8 @@ test "a copy of a target ties with it" (seed: u32) {
 
 test "a higher min_score only leaves out the links below it" (seed: u32, min_score: Percent) {
   collections = world(seed)
-  everything = all_links(references.discover(collections, Options { min_score: 0 }))
-  expect all_links(references.discover(collections, Options { min_score }))
+  everything = all_links(collections, Options { min_score: 0 })
+  expect all_links(collections, Options { min_score })
     == everything.filter(link => link.score >= min_score)
 }
 
@@ -280,7 +278,7 @@ test "nor does shuffling them, or the keys, with any options" (seed: u32, drawn:
 fn verdicts(collections: [Collection]) -> List<(List<Text>, Int, Bool)> {
   proposals = references.discover(collections, Options { min_score: 0 })
   best = proposals.flat_map(proposal => proposal.links)
-  all_links(proposals)
+  all_links(collections, Options { min_score: 0 })
     .map(link => (joins(link.source, link.target).keys().sorted(), Int(link.score), best.has(link)))
     .sorted()
 }
@@ -339,7 +337,7 @@ fn distinct_in_order(rows: [List<Text>]) -> List<List<Text>> {
 
 test "what a link reports is true of the rows as they're spelled" (seed: u32, allow: Allowances) {
   collections = untidy(world(seed), seed)
-  for link in all_links(references.discover(collections, Options { min_score: 0, allow })) {
+  for link in all_links(collections, Options { min_score: 0, allow }) {
     rows = values_at(collections, link.source)
     key = values_at(collections, link.target)
     var orphans = List<Orphan>(), respelled = List<Respelled>()
@@ -365,7 +363,7 @@ test "what a link reports is true of the rows as they're spelled" (seed: u32, al
 }
 
 fn exact_links(collections: [Collection], allow: Allowances) -> List<(Place, Place, Int)> {
-  all_links(references.discover(collections, Options { min_score: 0, allow }))
+  all_links(collections, Options { min_score: 0, allow })
     .filter(link => link.is_exact())
     .map(link => (link.source, link.target, Int(link.cardinality)))
     .sorted()

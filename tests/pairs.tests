@@ -2,14 +2,9 @@
 
 import random
 import references { Collection, Options, Shape }
-import ./exports {
-  Column, all_links, collection_styles, column, key_styles, keyed, numbered, one_of, row_numbers,
-}
-
-// The first two columns are the key.
-fn pair_keyed(name: Str, columns: [Column]) -> Collection {
-  Collection { ..keyed(name, columns), keys: [[columns[0].name, columns[1].name]] }
-}
+import ./helpers/answers { all_links }
+import ./helpers/building { Column, column, keyed, numbered, pair_keyed, unkeyed }
+import ./helpers/drawing { collection_styles, key_styles, one_of, row_numbers }
 
 fn shown_pairs(collections: [Collection]) -> List<Text> {
   all_links(collections).filter(link => link.source.fields.size == 2).map(link => "{link}")
@@ -90,7 +85,7 @@ fn revisions(documents: Size, revised: Size) -> Collection {
 fn views(field: Str, documents: Size, raised: Size, times: Size = 1) -> Collection {
   viewed = column("document_id", documents * times, i => i % documents + 1)
   flags = column(field, documents * times, i => Int(i % documents < raised))
-  Collection { ..keyed("views", [viewed, flags]), keys: [] }
+  unkeyed("views", [viewed, flags])
 }
 
 test "a flag that's seldom raised isn't half of a link for avoiding a key's gaps" {

@@ -2,7 +2,9 @@
 
 import random
 import references { Collection, Evidence, Options }
-import ./exports { collection_styles, column, key_styles, numbered, one_of, shown, unkeyed }
+import ./helpers/answers { shown }
+import ./helpers/building { column, numbered, unkeyed }
+import ./helpers/drawing { collection_styles, key_styles, one_of }
 
 test "a shop has the same links if its collections are named for their files or schemas" {
   style = each("*", "*.csv", "public.*", "export/dbo.*.CSV", "*.2026.csv")

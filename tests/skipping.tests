@@ -2,8 +2,9 @@
 
 import random
 import references { Collection, Link, Options, Row }
-import ../core/samples { collection, numbers }
-import ./exports { all_links, one_of, shown }
+import ./helpers/answers { all_links, shown }
+import ./helpers/building { collection, numbers }
+import ./helpers/drawing { one_of }
 
 test "a pair is found if just half its rows are in the key, though its orphans all come first" {
   pairs: List<Text> = ["east,a1", "west,b2"]

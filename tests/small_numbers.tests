@@ -2,10 +2,9 @@
 
 import random
 import references { Clue, Collection, Link, Options, Shape }
-import ./exports {
-  Column, all_links, collection_styles, column, key_styles, keyed, numbered, one_of, row_numbers,
-  shown,
-}
+import ./helpers/answers { all_links, shown }
+import ./helpers/building { Column, column, keyed, numbered, one_to, unkeyed }
+import ./helpers/drawing { collection_styles, key_styles, one_of, row_numbers }
 
 fn boss(row: Int) -> Int? {
   if row == 1 { none } else { (row + 8) / 10 }
@@ -40,29 +39,25 @@ test "a manager from another collection is linked only to that one" {
     == ["store.manager_staff_id -> staff.staff_id: score 57, one to one, exact"]
 }
 
-fn one_to(last: Int, name: Str, rows: Size) -> Column {
-  column(name, rows, i => (i - 1) % last + 1)
-}
-
 test "a rating isn't a link to its own collection for having that collection's word" {
   key = each("id", "rating_id")
   names: List<Text> = ["manager_rating", "previous_rating", "previous_rating_id"]
-  ratings = numbered("performance_ratings", key, 1000, names.map(name => one_to(5, name, 1000)))
+  ratings = numbered("performance_ratings", key, 1000, one_to(5, names, 1000))
   link = "performance_ratings.previous_rating_id -> performance_ratings.{key}"
   expect shown([ratings]) == ["{link}: score 82, many to one, exact"]
 }
 
 test "its own collection's word may follow parent, or come with a word such as no" {
-  expect shown([numbered("categories", "id", 200, [one_to(8, "parent_category", 200)])])
+  expect shown([numbered("categories", "id", 200, one_to(8, ["parent_category"], 200))])
     == ["categories.parent_category -> categories.id: score 82, many to one, exact"]
 
-  expect shown([numbered("orders", "order_no", 200, [one_to(8, "previous_order_no", 200)])])
+  expect shown([numbered("orders", "order_no", 200, one_to(8, ["previous_order_no"], 200))])
     == ["orders.previous_order_no -> orders.order_no: score 82, many to one, exact"]
 }
 
 test "a rating that ends in its collection's whole name is proposed, with or without manager" {
   names: List<Text> = ["manager_rating", "peer_rating", "parent_rating"]
-  expect shown([numbered("ratings", "id", 1000, names.map(name => one_to(5, name, 1000)))]) == [
+  expect shown([numbered("ratings", "id", 1000, one_to(5, names, 1000))]) == [
     "ratings.parent_rating -> ratings.id: score 82, many to one, exact",
     "ratings.manager_rating -> ratings.id: score 60, many to one, exact",
     "ratings.peer_rating -> ratings.id: score 60, many to one, exact",
@@ -71,7 +66,7 @@ test "a rating that ends in its collection's whole name is proposed, with or wit
 
 test "the word of doesn't say which record is meant, as no does" {
   names: List<Text> = ["year_of_previous_rating", "previous_rating_no"]
-  ratings = numbered("performance_ratings", "id", 1000, names.map(name => one_to(5, name, 1000)))
+  ratings = numbered("performance_ratings", "id", 1000, one_to(5, names, 1000))
   link = "performance_ratings.previous_rating_no -> performance_ratings.id"
   expect shown([ratings]) == ["{link}: score 82, many to one, exact"]
 }
@@ -128,11 +123,11 @@ test "a word such as manager still ends a name before words that are left aside"
 
 // How a field of small numbers is judged against its own collection's key, of one field or two.
 fn own_clues(collection: Str, key: Str, words: [Text]) -> List<Clue> {
-  field = one_to(5, words.join("_"), 60)
+  field = words.join("_")
   keys: List<List<Text>> = [[key], ["tenant", key]]
-  own = numbered(collection, key, 60, [field, column("tenant", 60, _ => 4000)])
+  own = numbered(collection, key, 60, one_to(5, [field], 60) + [column("tenant", 60, _ => 4000)])
   all_links([Collection { ..own, keys }], Options { min_score: 0 })
-    .filter(link => link.source.fields.has(field.name))
+    .filter(link => link.source.fields.has(field))
     .map(link => link.evidence.clues[link.evidence.clues.size - 1])
 }
 
@@ -178,7 +173,7 @@ test "a numbered column is like a key's name only if it has the key's number" (s
     one_of(edit rng, ["V*", "_c*", "Column*", "field_*", "Unnamed: *", "Q*_answer", "v*_2024"])
   (ours, theirs) = (rng.below(13), rng.below(13))
   ratings = column(style.replace("*", "{ours}"), 60, i => i % 5 + 1)
-  reviews = Collection { ..keyed("reviews", [ratings]), keys: [] }
+  reviews = unkeyed("reviews", [ratings])
   users = numbered("users", style.replace("*", "{theirs}"), 60)
   link = all_links([reviews, users], Options { min_score: 0 })[0]
   expect (link.evidence.clues[0].name_similarity > 0) == (ours == theirs)

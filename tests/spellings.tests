@@ -3,6 +3,7 @@
 
 import random
 import references { Allowances, Collection }
+import ./helpers/building { with_cells }
 
 pub fn cleaned(text: Str, allow: Allowances) -> Text {
   var chars = text.char_list()
@@ -46,14 +47,4 @@ pub fn untidy(take collections: List<Collection>, seed: u32) -> List<Collection>
     6..=10 => text.upper_ascii()
     else => text
   })
-}
-
-pub fn with_cells(take collections: List<Collection>, change: fn(Str) -> Text) -> List<Collection> {
-  for edit collection in collections {
-    for edit row in collection.rows {
-      for edit cell in row { cell = cell.map(text => change(text)) }
-    }
-  }
-
-  collections
 }

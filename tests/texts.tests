@@ -2,8 +2,8 @@
 
 import random
 import references { Options, Shape }
-import ../core/samples { collection }
-import ./exports { all_links, shown }
+import ./helpers/answers { all_links, shown }
+import ./helpers/building { collection }
 
 fn words(text: Str) -> List<Text> { text.words().map(word => Text(word)) }
 

@@ -2,8 +2,8 @@
 
 import /core/dataset { Dataset }
 import /core/records { Collection, Row }
-import /core/samples { place }
 import /core/sweep { Match, Tally }
+import ./building { place }
 
 // Sweeps a field against a key, and passes on their dataset, their tallies and the values that they
 // share. A value may be any single character here, so a null is written as "null".
