@@ -1,10 +1,10 @@
-// Flags, counters and row numbers as half of a two-field link.
+// Flags and counters as half of a two-field link.
 
 import random
 import references { Collection, Options, Shape }
 import ./helpers/answers { all_links }
 import ./helpers/building { Column, column, keyed, numbered, pair_keyed, unkeyed }
-import ./helpers/drawing { collection_styles, key_styles, one_of, row_numbers }
+import ./helpers/drawing { one_of }
 
 fn shown_pairs(collections: [Collection]) -> List<Text> {
   all_links(collections).filter(link => link.source.fields.size == 2).map(link => "{link}")
@@ -156,74 +156,4 @@ test "a document that's in two pairs is twice as likely to be shuffled into a ga
   // 160 of the pairs have a document with no revision 2, and 160 * 7 / 207 is just over five.
   expect shape_of_c2(key, with_number(source, 2, 7)) == :distinctive
   expect shape_of_c2(key, with_number(source, 2, 6)) == :counter
-}
-
-// A field that seldom changes lets row numbers avoid the gaps of another collection's key.
-fn tenants(edit rng: random.Rng, rows: Size, step: Int) -> Column {
-  (first_rows, others) = ([0, 1, 100, 100][rng.below(4)], 1 + rng.below(3))
-  column("tenant_id", rows, i => if i <= first_rows { step } else { (2 + i % others) * step })
-}
-
-// Numbers the rows afresh for each tenant, so that only the pair is a key.
-fn numbered_by_tenant(edit rng: random.Rng, name: Str, key: Str, step: Int) -> Collection {
-  var owners = List<Int?>(), numbers = List<Int?>()
-  for tenant in 1..=1 + rng.below(4) {
-    for number in row_numbers(edit rng) {
-      owners.push(tenant * step)
-      numbers.push(number)
-    }
-  }
-
-  pair_keyed(name, [
-    Column { name: "tenant_id", cells: owners },
-    Column { name: key, cells: numbers },
-  ])
-}
-
-test "row numbers are half of no link, however an export names, numbers and keys them" (seed: u32) {
-  var rng = random.new(seed), collections = List<Collection>()
-  collection_style = one_of(edit rng, collection_styles)
-  shared_key_style = one_of(edit rng, key_styles)
-  step = [1, 4000][rng.below(2)]
-  for kind in ["ward", "patient", "drug", "invoice"] {
-    name = collection_style.replace("*", kind)
-    key_style = if rng.below(4) == 0 { one_of(edit rng, key_styles) } else { shared_key_style }
-    key = Column { name: key_style.replace("*", kind), cells: row_numbers(edit rng) }
-    var collection = keyed(name, [key, tenants(edit rng, key.cells.size, step)])
-    match rng.below(3) {
-      0 => collection.keys.push(["tenant_id", key.name])
-      1 => collection = numbered_by_tenant(edit rng, name, key.name, step)
-      else => {}
-    }
-
-    if rng.below(2) == 0 {
-      for edit fields in collection.keys { fields.reverse() }
-    }
-
-    collections.push(collection)
-  }
-
-  links = all_links(collections)
-  for collection in collections {
-    // Row numbers are only known as such if they're a key by themselves.
-    [row_number] = collection.keys[0] else continue
-    own = links.filter(link => link.source.collection == collection.name)
-    expect own.filter(link => link.source.fields.has(row_number)).map(link => "{link}") == []
-  }
-}
-
-test "a counting key is half of a link to the collection that it names, and no other" (seed: u32) {
-  var rng = random.new(seed)
-  key = Column { name: one_of(edit rng, ["id", "row_id", "seq"]), cells: row_numbers(edit rng) }
-  name = one_of(edit rng, ["ward", "wardid", "wrd_id", "home_ward_id", "ward_{key.name}"])
-  owners = tenants(edit rng, key.cells.size, 4000)
-  collections = [
-    keyed("beds", [Column { ..key, name }, owners]),
-    pair_keyed("wards", [owners, key]),
-    pair_keyed("drugs", [owners, key]),
-  ]
-
-  from_beds = all_links(collections).filter(link => link.source.collection == "beds")
-  expect from_beds.map(link => "{link.source} -> {link.target}")
-    == ["beds.(tenant_id, {name}) -> wards.(tenant_id, {key.name})"]
 }

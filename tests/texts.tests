@@ -72,12 +72,3 @@ test "where its letters sort doesn't change a field's shape" (seed: u32) {
   count = 1 + rng.below(6)
   expect shape_of(rest + letters(edit rng, count)) == shape_of(rest + letters(edit rng, count))
 }
-
-test "on and off are a flag" {
-  known = words(each("on off up in", "ON OFF up in"))
-  lamps = List.filled_by(10, at => "{known[at % 2]},{known[at % 2]}")
-  expect shown([
-    collection("words", "word", known, ["word"]),
-    collection("lamps", "power,word_id", lamps),
-  ]) == ["lamps.word_id -> words.word: score 77, many to one, exact"]
-}

@@ -63,6 +63,15 @@ pub fn numbered(name: Str, key: Str, rows: Size, others: List<Column> = []) -> C
   keyed(name, [column(key, rows, i => i)] + others)
 }
 
+// Adds a row for each of the values, which it has in every field.
+pub fn with_rows_of(take collection: Collection, values: [Text]) -> Collection {
+  for value in values {
+    collection.rows.push(collection.fields.map(_ => some(value)))
+  }
+
+  collection
+}
+
 pub fn with_cells(take collections: List<Collection>, change: fn(Str) -> Text) -> List<Collection> {
   for edit collection in collections {
     for edit row in collection.rows {

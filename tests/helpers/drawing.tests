@@ -36,3 +36,10 @@ pub fn row_numbers(edit rng: random.Rng) -> List<Int?> {
   if rng.below(4) == 0 { numbers.push(numbers[0]) }
   numbers.map(number => some(number))
 }
+
+// Returns up to three values that stand for "unknown", and fewer than there are `numbers`.
+pub fn strays(edit rng: random.Rng, numbers: Int) -> List<Text> {
+  List.filled_by(min(1 + rng.below(3), numbers - 1), _ => {
+    one_of(edit rng, ["-999", "99", "998", "999", "99999", "NA", "?", ""])
+  })
+}

@@ -3,8 +3,10 @@
 import random
 import references { Collection, Options }
 import ./helpers/answers { all_links, shown }
-import ./helpers/building { Column, column, keyed, listed, numbered, unkeyed, with_cells }
-import ./helpers/drawing { one_of, row_numbers }
+import ./helpers/building {
+  Column, collection, column, keyed, listed, numbered, unkeyed, with_cells, with_rows_of,
+}
+import ./helpers/drawing { one_of, strays }
 
 fn reviews(field: Str, ratings: [Int]) -> Column {
   column(field, 200, i => ratings[i % ratings.size])
@@ -49,36 +51,10 @@ test "a short counter links to no key, whatever gaps either has" (seed: u32) {
   expect shown([numbered("reviews", "id", 200, [field]), keyed("shops", [listed("id", ids)])]) == []
 }
 
-// Adds a row for each of the values, which it has in every field.
-fn with_rows_of(take collection: Collection, values: [Text]) -> Collection {
-  for value in values {
-    collection.rows.push(collection.fields.map(_ => some(value)))
-  }
-
-  collection
-}
-
 test "flags, ratings and row numbers aren't links for sharing a 9999 with the key" {
   facts: List<Column> = [reviews("rating", [1, 2, 3, 4, 5]), reviews("is_spam", [1, 2])]
   collections = [numbered("reviews", "row_id", 200, facts), numbered("users", "row_id", 500)]
   expect shown(collections.map(collection => with_rows_of(collection, ["9999"]))) == []
-}
-
-test "row numbers aren't a link for having both a repeat and a last row of totals" {
-  wards = with_rows_of(numbered("wards", "row_id", 100), ["100", "total"])
-  expect shown([wards, numbered("drugs", "row_id", 100)]) == []
-}
-
-test "row numbers aren't a link for having many rows of totals" {
-  wards = with_rows_of(numbered("wards", "row_id", 100), List.filled(20, Text("total")))
-  expect shown([wards, numbered("drugs", "row_id", 100)]) == []
-}
-
-// Returns up to three values that stand for "unknown", and fewer than there are `numbers`.
-fn strays(edit rng: random.Rng, numbers: Int) -> List<Text> {
-  List.filled_by(min(1 + rng.below(3), numbers - 1), _ => {
-    one_of(edit rng, ["-999", "99", "998", "999", "99999", "NA", "?", ""])
-  })
 }
 
 test "a short counter links to no key, whatever stray values they share" (seed: u32) {
@@ -89,16 +65,6 @@ test "a short counter links to no key, whatever stray values they share" (seed: 
   source = unkeyed("reviews", [reviews("rating", numbers)])
   shops = keyed("shops", [column("id", count + [0, 2, 60][rng.below(3)], i => first + i - 1)])
   expect shown([with_rows_of(source, unknown), with_rows_of(shops, unknown)]) == []
-}
-
-test "row numbers link no collections, whatever stray values they have" (seed: u32) {
-  var rng = random.new(seed)
-  cells = [row_numbers(edit rng), row_numbers(edit rng)]
-  unknown = strays(edit rng, min(Set.of(cells[0]).size, Set.of(cells[1]).size))
-  wards = keyed("wards", [Column { name: "row_id", cells: cells[0] }])
-  drugs = keyed("drugs", [Column { name: "row_id", cells: cells[1] }])
-  shared = unknown.first_items(rng.below(4))
-  expect shown([with_rows_of(wards, unknown), with_rows_of(drugs, shared)]) == []
 }
 
 test "a few numbers from a sparse key are still a link, though most of them are small" {
@@ -129,4 +95,30 @@ test "how an export writes its whole numbers changes no link's evidence" (seed: 
   anything = Options { min_score: 0 }
   expect all_links(respelled, anything).map(link => ("{link}", link.evidence))
     == all_links(collections, anything).map(link => ("{link}", link.evidence))
+}
+
+test "flags and ratings aren't links for being in columns that are numbered like the key" {
+  facts: List<Column> = [column("V2", 200, i => i % 5 + 1), column("V3", 200, i => i % 2 + 1)]
+  expect shown([numbered("reviews", "V1", 200, facts), numbered("users", "V1", 300)]) == []
+}
+
+test "a numbered column is like a key's name only if it has the key's number" (seed: u32) {
+  var rng = random.new(seed)
+  style =
+    one_of(edit rng, ["V*", "_c*", "Column*", "field_*", "Unnamed: *", "Q*_answer", "v*_2024"])
+  (ours, theirs) = (rng.below(13), rng.below(13))
+  ratings = column(style.replace("*", "{ours}"), 60, i => i % 5 + 1)
+  reviews = unkeyed("reviews", [ratings])
+  users = numbered("users", style.replace("*", "{theirs}"), 60)
+  link = all_links([reviews, users], Options { min_score: 0 })[0]
+  expect (link.evidence.clues[0].name_similarity > 0) == (ours == theirs)
+}
+
+test "on and off are a flag" {
+  known: List<Text> = each(["on", "off", "up", "in"], ["ON", "OFF", "up", "in"])
+  lamps = List.filled_by(10, at => "{known[at % 2]},{known[at % 2]}")
+  expect shown([
+    collection("words", "word", known, ["word"]),
+    collection("lamps", "power,word_id", lamps),
+  ]) == ["lamps.word_id -> words.word: score 77, many to one, exact"]
 }

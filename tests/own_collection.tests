@@ -1,10 +1,10 @@
-// When a name may turn a flag, a counter or a row number into a link, and when it may not.
+// When a word such as manager or parent links a field to its own collection, and when it doesn't.
 
 import random
-import references { Clue, Collection, Link, Options, Shape }
+import references { Clue, Collection, Link, Options }
 import ./helpers/answers { all_links, shown }
-import ./helpers/building { Column, column, keyed, numbered, one_to, unkeyed }
-import ./helpers/drawing { collection_styles, key_styles, one_of, row_numbers }
+import ./helpers/building { Column, column, keyed, numbered, one_to }
+import ./helpers/drawing { one_of }
 
 fn boss(row: Int) -> Int? {
   if row == 1 { none } else { (row + 8) / 10 }
@@ -149,124 +149,4 @@ test "a collection's own word is only left aside after parent, or with one such 
   id = one_of(edit rng, ["id", "ids", "ref", "fk", "key", "no", "number", "code"])
   expect own_clues(collection, key, before + [word] + after + [id]) == link
   expect own_clues(collection, key, ["fk"] + before + [word] + after) == link
-}
-
-test "unrelated collections aren't linked by their row numbers" {
-  collections = [
-    numbered("wards", "row_id", 40),
-    numbered("patients", "row_id", 100),
-    numbered("drugs", "row_id", 300),
-    numbered("invoices", "seq", 100),
-  ]
-
-  expect shown(collections) == []
-}
-
-test "flags and ratings aren't links for being in columns that are numbered like the key" {
-  facts: List<Column> = [column("V2", 200, i => i % 5 + 1), column("V3", 200, i => i % 2 + 1)]
-  expect shown([numbered("reviews", "V1", 200, facts), numbered("users", "V1", 300)]) == []
-}
-
-test "a numbered column is like a key's name only if it has the key's number" (seed: u32) {
-  var rng = random.new(seed)
-  style =
-    one_of(edit rng, ["V*", "_c*", "Column*", "field_*", "Unnamed: *", "Q*_answer", "v*_2024"])
-  (ours, theirs) = (rng.below(13), rng.below(13))
-  ratings = column(style.replace("*", "{ours}"), 60, i => i % 5 + 1)
-  reviews = unkeyed("reviews", [ratings])
-  users = numbered("users", style.replace("*", "{theirs}"), 60)
-  link = all_links([reviews, users], Options { min_score: 0 })[0]
-  expect (link.evidence.clues[0].name_similarity > 0) == (ours == theirs)
-}
-
-test "a counting key that names another collection is linked to it" {
-  expect shown([numbered("users", "user_id", 100), numbered("profiles", "user_id", 80)])
-    == ["profiles.user_id -> users.user_id: score 93, one to one, exact"]
-}
-
-test "a field that isn't a key is still linked by sharing a key's name" {
-  visits = numbered("visits", "row_id", 300, [column("subject_id", 300, i => i % 60 + 1)])
-  expect shown([numbered("patients", "subject_id", 100), visits])
-    == ["visits.subject_id -> patients.subject_id: score 71, many to one, exact"]
-}
-
-test "row numbers link nothing though some rows were deleted, or one is repeated" {
-  wards = keyed("wards", [column("row_id", 100, i => 3 * i / 2)])
-  drugs = keyed("drugs", [column("row_id", 100, i => 10 * i / 7)])
-  expect shown([wards, drugs]) == []
-
-  patients = keyed("patients", [column("row_id", 101, i => min(i, 100))])
-  expect shown([patients, numbered("invoices", "row_id", 100)]) == []
-}
-
-test "a key gets no help from a shared name if it's a flag, or counts apart from a last row" {
-  (text, shape) = each(("Y\nN\n", Shape.flag), ("1\n2\n3\n4\ntotal\n", Shape.counter))
-  collections =
-    ["wards", "drugs"].map(name => references.read_csv(name, "row_id\n{text}", [["row_id"]]))
-  expect shown(collections) == []
-  expect all_links(collections, Options { min_score: 0 })[0].evidence.clues
-    == [Clue { name_similarity: 0, shape }]
-}
-
-test "counting keys that only share a name are linked once min_score is lowered" {
-  collections = [numbered("patients", "subject_id", 100), numbered("consents", "subject_id", 80)]
-  expect shown(collections) == []
-  expect all_links(collections, Options { min_score: 25 }).map(link => "{link}") == [
-    "consents.subject_id -> patients.subject_id: score 25, one to one, exact",
-    "patients.subject_id -> consents.subject_id: score 25, one to one, 20 orphans",
-  ]
-}
-
-test "a key that doesn't count is still helped by sharing a name" {
-  patients = keyed("patients", [column("subject_id", 100, i => 70 * i)])
-  consents = keyed("consents", [column("subject_id", 80, i => 70 * i)])
-  expect shown([patients, consents])
-    == ["consents.subject_id -> patients.subject_id: score 95, one to one, exact"]
-}
-
-test "row numbers get no help from a shared name as half of a pair either" {
-  site = column("site", 100, _ => 4000)
-  patients = Collection {
-    ..numbered("patients", "row_id", 100, [site]),
-    keys: [["row_id"], ["site", "row_id"]],
-  }
-
-  expect shown([patients, numbered("wards", "row_id", 100, [site])]) == []
-}
-
-test "row numbers aren't half of a link just because they avoid a key's gaps" {
-  tenants = column("tenant_id", 120, i => if i <= 100 { 1 } else { 2 })
-  var patients = keyed("patients", [tenants, column("row_id", 120, i => (i - 1) % 100 + 1)])
-  patients.keys = [["tenant_id", "row_id"]]
-  if each(false, true) { patients.keys[0].reverse() }
-
-  wards = numbered("wards", each("id", "row_id", "seq"), 100, [column("tenant_id", 100, _ => 1)])
-  expect shown([patients, wards]).filter(link => link.starts_with("wards.")) == []
-}
-
-test "row numbers link no collections, however an export names and numbers them" (seed: u32) {
-  var rng = random.new(seed)
-  collection_style = one_of(edit rng, collection_styles)
-  shared_key_style = one_of(edit rng, key_styles)
-  collections = ["ward", "patient", "drug", "invoice"].map(kind => {
-    key_style = if rng.below(4) == 0 { one_of(edit rng, key_styles) } else { shared_key_style }
-    key = Column { name: key_style.replace("*", kind), cells: row_numbers(edit rng) }
-    keyed(collection_style.replace("*", kind), [key])
-  })
-
-  expect shown(collections) == []
-}
-
-test "a counting key is linked to the collection that it names, and to no other" (seed: u32) {
-  var rng = random.new(seed)
-  cells = row_numbers(edit rng)
-  key = Column { name: one_of(edit rng, ["id", "row_id", "seq"]), cells }
-  name = one_of(edit rng, ["ward", "wardid", "wrd_id", "home_ward_id", "ward_{key.name}"])
-  collections = [
-    keyed("beds", [Column { name, cells }]),
-    keyed("wards", [key]),
-    keyed("drugs", [key]),
-  ]
-  expect all_links(collections).map(link => "{link.source} -> {link.target}")
-    == ["beds.{name} -> wards.{key.name}"]
 }
