@@ -79,7 +79,9 @@ const hierarchy_words: List<Text> = ["manager", "supervisor", "parent", "previou
 const ordinary_words: List<Text> = ["rating", "flag", "jobs", "month", "store", "line", "x"]
 
 // Words such as id, and those of the collection and the key in `own_links`.
-const words_left_aside: List<Text> = ["id", "ref", "no", "code", "employee", "master", "badges"]
+const id_words: List<Text> = ["id", "ref", "no", "code"]
+const collection_words: List<Text> = ["employee", "master"]
+const words_left_aside: List<Text> = id_words + collection_words + ["badges"]
 
 // Every link from a field of small numbers to its own collection, however little it scores.
 fn own_links(words: [Text], distinct_values: Int) -> List<Link> {
@@ -100,25 +102,38 @@ test "a word such as manager is an ordinary word unless it ends the name" (seed:
     == own_links(before + ["usual"] + after, distinct_values)[0].evidence
 }
 
-test "a word such as manager still ends a name before words that are left aside" (seed: u32) {
-  var rng = random.new(seed)
+// Expects a name with this ending, whatever comes before it, to get the same evidence as `like`.
+fn expect_judged_alike(edit rng: random.Rng, ending: List<Text>, like: [Text]) {
   before = up_to_two_of(edit rng, ordinary_words + hierarchy_words)
-  word = one_of(edit rng, hierarchy_words)
-  after = up_to_two_of(edit rng, words_left_aside)
-
-  // The collection's own words are only left aside after parent, or with a word such as id.
-  needs_id = word != "parent"
-    and after.any(each => each is "employee" | "master")
-    and not after.any(each => each is "id" | "ref" | "no" | "code")
-  words = before + [word] + after + List.filled(Int(needs_id), Text("id"))
-
-  // But manager_badges ends in a plural and has no word such as id, so it's a count.
-  is_count = words is [.., "badges"] and not words.any(each => each is "id" | "ref")
-  like: List<Text> = if is_count { ["num", "users"] } else { ["manager", "id"] }
-
   distinct_values = 2 + rng.below(30)
-  expect own_links(words, distinct_values)[0].evidence
+  expect own_links(before + ending, distinct_values)[0].evidence
     == own_links(like, distinct_values)[0].evidence
+}
+
+test "a word such as manager ends a name, alone or with a word such as id" (seed: u32) {
+  var rng = random.new(seed)
+  after: List<Text> = each(
+    [],
+    up_to_two_of(edit rng, words_left_aside) + [one_of(edit rng, id_words)],
+    [one_of(edit rng, id_words), one_of(edit rng, collection_words)],
+    [one_of(edit rng, ["id", "ref"]), "badges"],
+  )
+
+  ending = [one_of(edit rng, hierarchy_words)] + after
+  expect_judged_alike(edit rng, ending, ["manager", "id"])
+}
+
+test "parent ends a name before its collection's word, even with no word such as id" (seed: u32) {
+  var rng = random.new(seed)
+  after = up_to_two_of(edit rng, words_left_aside) + [one_of(edit rng, collection_words)]
+  expect_judged_alike(edit rng, ["parent"] + after, ["manager", "id"])
+}
+
+test "a word such as manager before a plural is a count, though no or code is between" (seed: u32) {
+  var rng = random.new(seed)
+  between = up_to_two_of(edit rng, collection_words + ["no", "code", "badges"])
+  ending = [one_of(edit rng, hierarchy_words)] + between + ["badges"]
+  expect_judged_alike(edit rng, ending, ["num", "users"])
 }
 
 // How a field of small numbers is judged against its own collection's key, of one field or two.
