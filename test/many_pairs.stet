@@ -1,8 +1,8 @@
 // Fails if a wide collection takes much longer beside two-field keys than beside single ones, when
 // none of its pairs is a link. The argument is its number of fields.
 
-import random
-import references { Collection, Options, Row }
+import references { Collection, Options }
+import ./made_up/wide { key_pairs, readings }
 
 // It should take at most about three times as long, and this leaves room for a busy machine.
 const most_slowdown = 10
@@ -25,36 +25,14 @@ const layouts: List<Layout> = [
   Layout { name: "with any score", min_score: 0 },
 ]
 
-fn readings(layout: Layout, width: Size) -> Collection {
-  var rng = random.new(1)
-  fields = List.filled_by(width, at => "sensor{at}")
-  rows = List.filled_by(50_000, _ => fields.map(_ => {
-    if rng.below(100) < layout.null_percent {
-      none
-    } else {
-      some("{1 + rng.below(layout.highest)}")
-    }
-  }))
-
-  Collection { name: "readings", fields, rows }
-}
-
 fn joins(layout: Layout, keys: List<List<Text>>) -> List<Collection> {
-  var rows = List<Row>()
-  for first in 1..=100 {
-    for second in 1..=100 {
-      if (first + second) % 10 == 0 {
-        rows.push(["{first * layout.key_step}", "{second * layout.key_step}"])
-      }
-    }
-  }
-
+  rows = key_pairs(layout.key_step)
   List.filled_by(5, at => Collection { name: "join{at}", fields: ["from", "to"], rows, keys })
 }
 
 // Returns the least time of three tries.
 fn time_for(layout: Layout, width: Size, keys: List<List<Text>>) -> Duration {
-  collections = joins(layout, keys) + [readings(layout, width)]
+  collections = joins(layout, keys) + [readings(width, layout.highest, layout.null_percent)]
   times = List.filled_by(3, _ => {
     start = Clock.monotonic()
     _ = references.discover(collections, Options { min_score: layout.min_score })

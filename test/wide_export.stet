@@ -1,8 +1,8 @@
 // Fails unless a wide collection of numbers, beside some two-field keys, is searched in seconds and
 // changes no link.
 
-import random
-import references { Collection, Proposal, Row }
+import references { Collection, Proposal }
+import ./made_up/wide { key_pairs, readings }
 
 const joins: List<(Text, Text, Text)> = [
   ("user_roles", "user_id", "role_id"),
@@ -12,25 +12,10 @@ const joins: List<(Text, Text, Text)> = [
   ("book_authors", "book_id", "author_id"),
 ]
 
-// Each has the 1,000 pairs from 1 to 100 whose sum is a multiple of 10.
 fn keys() -> List<Collection> {
-  var rows = List<Row>()
-  for first in 1..=100 {
-    for second in 1..=100 {
-      if (first + second) % 10 == 0 { rows.push(["{first}", "{second}"]) }
-    }
-  }
-
   joins.map(((name, first, second)) => {
-    Collection { name, fields: [first, second], rows, keys: [[first, second]] }
+    Collection { name, fields: [first, second], rows: key_pairs(), keys: [[first, second]] }
   })
-}
-
-fn readings() -> Collection {
-  var rng = random.new(1)
-  fields = List.filled_by(200, at => "sensor{at}")
-  rows = List.filled_by(50_000, _ => fields.map(_ => some("{1 + rng.below(5000)}")))
-  Collection { name: "readings", fields, rows }
 }
 
 fn link_count(proposals: [Proposal]) -> Int {
@@ -39,7 +24,7 @@ fn link_count(proposals: [Proposal]) -> Int {
 
 fn main() -> u8 {
   expected = references.discover(keys())
-  collections = keys() + [readings()]
+  collections = keys() + [readings(200, highest: 5000)]
   start = Clock.monotonic()
   found = references.discover(collections)
   took = Clock.monotonic() - start
