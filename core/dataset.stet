@@ -109,7 +109,8 @@ fn column_of(collection: Collection, field: Size, ids: Map<Str, TextId>) -> Colu
 }
 
 // The columns of a place's first field and of its last, which are the same if it has one field.
-data PlaceColumns { firsts: [TextId?], lasts: [TextId?] }
+// Knowing that their sizes match saves a guard on each row.
+data PlaceColumns { firsts: [TextId?], lasts: [TextId?] } where firsts.size == lasts.size
 
 // A code holds the ids of both texts. A row has none if either is null.
 fn PlaceColumns.code_in(self, row: Size) -> Int? {
