@@ -3,11 +3,12 @@
 ## Rules that must always hold
 These hold with any allowances, and any limit on targets.
 
-What a link says about my records:
+What I'm told about my records:
 - Every value of a link that isn't in the key as spelled, apart from nulls, is shown just once, as respelled or as an orphan, with the right number of rows. Nothing that's really in the key is shown so, and a link that's called exact has no such value.
 - A respelled value is shown with every key value that differs from it only in ways that I allowed, and with no other.
 - A two-field link is tested as pairs: both values have to be in the same row of the target.
 - A link's cardinality is what my records really have. An allowance never changes that of an exact link, or stops it being exact.
+- Reading CSV never drops a column that has a value.
 
 Which links I'm shown:
 - If a field fits several targets equally well, I'm shown all of them.
