@@ -260,6 +260,7 @@ fn orphans_among(dataset: Dataset, misses: [Miss], width: Size) -> List<Orphan> 
   var orphans = List<Orphan>()
   orphans.reserve(misses.count(miss => miss.matches.is_empty()))
   for at, miss in misses {
+    // The claim holds of the misses so far.
     invariant are_orphans_among(orphans, dataset, misses[..at], width)
 
     if miss.matches.is_empty() {

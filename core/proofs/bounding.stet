@@ -75,6 +75,7 @@ proof fn too_many_orphans(
 
   claim not qualifies_alone(dataset, source, key.place, options)
 
+  // The pair's evidence is that of `weigh_pair`, which claims that it's no better than the best.
   a_pair_is_weighed_as_one(dataset, first, second, key, options.min_containment)
   if evidence_for(dataset, source, key.place, options.min_containment) is some(evidence) {
     prove weigh_pair(dataset, first, second, key, options.min_containment) == evidence
